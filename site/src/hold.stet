@@ -1,0 +1,132 @@
+// The ship's hold: a grid of cells, whose columns count from the stern and tiers from the floor.
+import ./cargo { Container, max_length }
+
+pub const max_columns = 12
+
+pub type Columns = Int where max_length <= it <= max_columns
+pub type Column = Int where 0 <= it < max_columns
+pub type Tiers = Int where 1 <= it <= 6
+
+// A container in its place. `column` is that of its left end.
+pub data Stowed { container: Container, column: Column, tier: Size }
+
+pub fn Stowed.last_column(self) -> Int { @column + @container.length - 1 }
+
+pub fn Stowed.fills(self, column: Int, tier: Int) -> Bool {
+  @tier == tier and @column <= column < @column + @container.length
+}
+
+pub fn Stowed.shares_column(self, other: Stowed) -> Bool {
+  claim result == (any column: Int { @fills(column, @tier) and other.fills(column, other.tier) })
+
+  @column <= other.last_column() and other.column <= @last_column()
+}
+
+// A container bears on its two ends, so its middle may bridge a gap.
+pub spec fn stands_firm(stowed: [Stowed], box: Stowed) -> Bool {
+  box.tier == 0
+    or ((any left in stowed { left.fills(box.column, box.tier - 1) })
+      and (any right in stowed { right.fills(box.last_column(), box.tier - 1) }))
+}
+
+// Whether the floor or a container is right under this cell.
+pub fn has_footing(stowed: [Stowed], column: Int, tier: Int) -> Bool {
+  tier == 0 or stowed.any(other => other.fills(column, tier - 1))
+}
+
+pub fn is_supported(stowed: [Stowed], box: Stowed) -> Bool {
+  claim result == stands_firm(stowed, box)
+
+  has_footing(stowed, box.column, box.tier) and has_footing(stowed, box.last_column(), box.tier)
+}
+
+pub proof fn stays_firm(stowed: [Stowed], added: Stowed, box: Stowed) {
+  claim if stands_firm(stowed, box) { stands_firm(stowed + [added], box) }
+}
+
+// Where a container stops if it's lowered at `column`: on the highest thing that's under it.
+pub fn lowered(stowed: [Stowed], container: Container, column: Column) -> Stowed {
+  claim result.container == container and result.column == column
+  claim every other in stowed {
+    if result.shares_column(other) { other.tier < result.tier }
+  }
+
+  claim result.tier == 0 or any other in stowed {
+    result.shares_column(other) and other.tier == result.tier - 1
+  }
+
+  var box = Stowed { container, column, tier: 0 }
+  for other in stowed {
+    if box.shares_column(other) { box.tier = max(box.tier, other.tier + 1) }
+  }
+
+  box
+}
+
+pub type Fit = firm | unsupported | too_high
+
+pub type Hold {
+  pub readonly columns: Columns,
+  pub readonly tiers: Tiers,
+  pub readonly stowed: List<Stowed>,
+}
+  // Every container is inside the hold.
+  claim every box in @stowed { box.last_column() < @columns and box.tier < @tiers }
+  // Within a column, the list runs from the bottom up.
+  claim every later in 0..@stowed.size {
+    every earlier in 0..later {
+      if @stowed[later].shares_column(@stowed[earlier]) {
+        @stowed[earlier].tier < @stowed[later].tier
+      }
+    }
+  }
+  claim every box in @stowed { stands_firm(@stowed, box) }
+
+pub proof fn no_cell_is_filled_twice(hold: Hold, column: Int, tier: Int) {
+  claim every i, a in hold.stowed {
+    every j, b in hold.stowed {
+      if a.fills(column, tier) and b.fills(column, tier) { i == j }
+    }
+  }
+}
+
+pub fn Hold.new(columns: Columns, tiers: Tiers) -> Hold { Hold { columns, tiers, stowed: [] } }
+
+// The last column at which this container's left end can go.
+pub fn Hold.last_start(self, container: Container) -> Int { @columns - container.length }
+
+pub fn Hold.fit(self, container: Container, column: Column) -> Fit {
+  box = lowered(@stowed, container, column)
+  if box.tier >= @tiers { return :too_high }
+  if is_supported(@stowed, box) { :firm } else { :unsupported }
+}
+
+pub fn Hold.has_place_for(self, container: Container) -> Bool {
+  claim result == (any column in 0..=@last_start(container) { @fit(container, column) == :firm })
+
+  for column in 0..=@last_start(container) {
+    if @fit(container, column) == :firm { return true }
+  }
+
+  false
+}
+
+// Lowers a container into the hold, where it stays only if it's firm.
+pub fn Hold.load(edit self, container: Container, column: Column) -> Fit {
+  require 0 <= column <= @last_start(container)
+  spec box = lowered(old @stowed, container, column)
+  claim (result == :firm) == (box.tier < @tiers and stands_firm(old @stowed, box))
+  claim @stowed == if result == :firm { old @stowed + [box] } else { old @stowed }
+  claim @columns == old @columns and @tiers == old @tiers
+
+  fit = @fit(container, column)
+  if fit != :firm { return fit }
+
+  proof stays_firm(@stowed, box, box)
+  prove every other in @stowed { stands_firm(@stowed + [box], other) } by {
+    stays_firm(@stowed, box, other)
+  }
+
+  @stowed.push(lowered(@stowed, container, column))
+  :firm
+}
