@@ -63,6 +63,15 @@ pub fn lowered(stowed: [Stowed], container: Container, column: Column) -> Stowed
   box
 }
 
+// Within each column, the list runs from the bottom up.
+pub spec fn is_bottom_up(stowed: [Stowed]) -> Bool {
+  every later in 0..stowed.size {
+    every earlier in 0..later {
+      if stowed[later].shares_column(stowed[earlier]) { stowed[earlier].tier < stowed[later].tier }
+    }
+  }
+}
+
 pub type Fit = firm | unsupported | too_high
 
 pub type Hold {
@@ -72,14 +81,7 @@ pub type Hold {
 }
   // Every container is inside the hold.
   claim every box in @stowed { box.last_column() < @columns and box.tier < @tiers }
-  // Within a column, the list runs from the bottom up.
-  claim every later in 0..@stowed.size {
-    every earlier in 0..later {
-      if @stowed[later].shares_column(@stowed[earlier]) {
-        @stowed[earlier].tier < @stowed[later].tier
-      }
-    }
-  }
+  claim is_bottom_up(@stowed)
   claim every box in @stowed { stands_firm(@stowed, box) }
 
 pub proof fn no_cell_is_filled_twice(hold: Hold, column: Int, tier: Int) {
