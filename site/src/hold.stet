@@ -1,5 +1,6 @@
 // The ship's hold: a grid of cells, whose columns count from the stern and tiers from the floor.
-import ./cargo { Container, max_length }
+import ./blocking { covers, fates_at }
+import ./cargo { Container, Port, max_length }
 
 pub const max_columns = 12
 
@@ -7,8 +8,9 @@ pub type Columns = Int where max_length <= it <= max_columns
 pub type Column = Int where 0 <= it < max_columns
 pub type Tiers = Int where 1 <= it <= 6
 
-// A container in its place. `column` is that of its left end.
-pub data Stowed { container: Container, column: Column, tier: Size }
+// A container in its place. `column` is that of its left end. It's propped if the crew has put
+// timber under it, in place of cargo that has been delivered.
+pub data Stowed { container: Container, column: Column, tier: Size, is_propped: Bool = false }
 
 pub fn Stowed.last_column(self) -> Int { @column + @container.length - 1 }
 
@@ -46,7 +48,7 @@ pub proof fn stays_firm(stowed: [Stowed], added: Stowed, box: Stowed) {
 
 // Where a container stops if it's lowered at `column`: on the highest thing that's under it.
 pub fn lowered(stowed: [Stowed], container: Container, column: Column) -> Stowed {
-  claim result.container == container and result.column == column
+  claim result.container == container and result.column == column and not result.is_propped
   claim every other in stowed {
     if result.shares_column(other) { other.tier < result.tier }
   }
@@ -82,7 +84,7 @@ pub type Hold {
   // Every container is inside the hold.
   claim every box in @stowed { box.last_column() < @columns and box.tier < @tiers }
   claim is_bottom_up(@stowed)
-  claim every box in @stowed { stands_firm(@stowed, box) }
+  claim every box in @stowed { box.is_propped or stands_firm(@stowed, box) }
 
 pub proof fn no_cell_is_filled_twice(hold: Hold, column: Int, tier: Int) {
   claim every i, a in hold.stowed {
@@ -125,10 +127,59 @@ pub fn Hold.load(edit self, container: Container, column: Column) -> Fit {
   if fit != :firm { return fit }
 
   proof stays_firm(@stowed, box, box)
-  prove every other in @stowed { stands_firm(@stowed + [box], other) } by {
+  prove every other in @stowed { other.is_propped or stands_firm(@stowed + [box], other) } by {
     stays_firm(@stowed, box, other)
   }
 
   @stowed.push(lowered(@stowed, container, column))
   :firm
+}
+
+// A lifted container goes back into its own columns, and settles as far as it can.
+fn put_back(stowed: [Stowed], box: Stowed) -> Stowed {
+  settled = lowered(stowed, box.container, box.column)
+  Stowed { ..settled, is_propped: not is_supported(stowed, settled) }
+}
+
+// Delivers this port's containers. Those that were in the way go back in their old order.
+pub fn Hold.unload(edit self, port: Port) {
+  claim @stowed.map(box => box.container)
+    == (old @stowed).map(box => box.container).filter(container => container.port != port)
+  claim every i, fate in fates_at(port, old @stowed) {
+    if fate == :stays { @stowed.has((old @stowed)[i]) }
+  }
+
+  claim @columns == old @columns and @tiers == old @tiers
+
+  fates = fates_at(port, @stowed)
+  var aboard = List<Stowed>()
+  for at, box in @stowed {
+    invariant aboard.map(it => it.container)
+      == @stowed[..at].map(it => it.container).filter(container => container.port != port)
+    invariant every i in 0..at {
+      if fates[i] == :stays { aboard.has(@stowed[i]) }
+    }
+
+    invariant every kept in aboard { kept.last_column() < @columns and kept.tier < @tiers }
+    invariant every kept in aboard { kept.is_propped or stands_firm(aboard, kept) }
+    invariant is_bottom_up(aboard)
+    invariant every kept in aboard {
+      every i in at..@stowed.size {
+        if @stowed[i].shares_column(kept) { kept.tier < @stowed[i].tier }
+      }
+    }
+
+    if fates[at] == :delivered { continue }
+    placed = if fates[at] == :lifted { put_back(aboard, box) } else { box }
+    prove placed.tier <= box.tier
+    prove placed.is_propped or stands_firm(aboard, placed)
+    proof stays_firm(aboard, placed, placed)
+    prove every kept in aboard { kept.is_propped or stands_firm(aboard + [placed], kept) } by {
+      stays_firm(aboard, placed, kept)
+    }
+
+    aboard.push(placed)
+  }
+
+  @stowed = aboard
 }

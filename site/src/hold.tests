@@ -28,6 +28,24 @@ test "a jagged hold has no place for a container of two cells" {
   expect hold.has_place_for(container(1, 3))
 }
 
+test "a lifted container goes back into its own columns, and settles" {
+  var hold = hold_with([(1, 2, 1), (4, 2, 1), (3, 1, 2), (5, 1, 4)])
+  hold.unload(:redcliff)
+  expect sketch(hold) == ["..3...", ".44.5."]
+  expect not hold.stowed.any(box => box.is_propped)
+}
+
+test "a bridge that loses one pier is propped, until it can settle again" {
+  var hold = hold_with([(1, 1, 0), (2, 1, 2), (5, 3, 0)])
+  hold.unload(:redcliff)
+  expect sketch(hold) == ["555...", "..2..."]
+  expect hold.stowed.map(box => box.is_propped) == [false, true]
+
+  hold.unload(:goldsand)
+  expect sketch(hold) == ["555..."]
+  expect hold.stowed.map(box => box.is_propped) == [false]
+}
+
 type AnyColumn = Int where 0 <= it < 6
 
 test "loading agrees with a model that keeps each column's height" (drops: [(Length, AnyColumn)]) {
