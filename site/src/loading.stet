@@ -1,0 +1,75 @@
+// Loading the ship, one drop at a time.
+import ./cargo { Container }
+import ./crane { Pose }
+import ./hold { Columns, Fit, Hold, Stowed, Tiers, lowered }
+
+pub type Loading {
+  pub readonly hold: Hold,
+  // The first of these hangs from the crane.
+  pub readonly waiting: List<Container>,
+  pub readonly left_ashore: List<Container>,
+  pub readonly bad_drops: Int,
+}
+  // The player is never handed a container that has nowhere to go.
+  claim if @waiting.size > 0 { @hold.has_place_for(@waiting[0]) }
+
+// Where a drop came down, and whether it could stay there.
+pub data Landing { box: Stowed, fit: Fit }
+
+pub fn Loading.new(columns: Columns, tiers: Tiers, take cargo: List<Container>) -> Loading {
+  hold = Hold(columns, tiers)
+  skipped = count_misfits(hold, cargo)
+  Loading { hold, waiting: cargo[skipped..], left_ashore: cargo[..skipped], bad_drops: 0 }
+}
+
+// How many containers at the front of the queue have no place in the hold.
+fn count_misfits(hold: Hold, queue: [Container]) -> Size {
+  claim result <= queue.size
+  claim every i in 0..result { not hold.has_place_for(queue[i]) }
+  claim if result < queue.size { hold.has_place_for(queue[result]) }
+
+  queue.find_where(container => hold.has_place_for(container)) else queue.size
+}
+
+pub fn Loading.is_finished(self) -> Bool { @waiting.is_empty() }
+
+// What would happen if the crane let go now. It's none if there's nothing left to load.
+pub fn Loading.preview(self, pose: Pose) -> Landing? {
+  container = try @waiting.first()
+  column = pose.landing_column(container.length, @hold.columns)
+  Landing { box: lowered(@hold.stowed, container, column), fit: @hold.fit(container, column) }
+}
+
+// Lets go of the container. If it isn't firm where it lands, the crane takes it back.
+pub fn Loading.release(edit self, pose: Pose) -> Landing? {
+  claim result == (old self).preview(pose)
+  claim match result {
+    some(landing) if landing.fit == :firm =>
+      @hold.stowed == old @hold.stowed + [landing.box] and @bad_drops == old @bad_drops
+    some(_) => @hold.stowed == old @hold.stowed
+      and @waiting == old @waiting
+      and @bad_drops == old @bad_drops + 1
+    none => identical(self, old self)
+  }
+
+  // The rest of the queue keeps its order, and whatever leaves it is listed as left ashore.
+  claim if result?.fit == some(:firm) {
+    @left_ashore + @waiting == old @left_ashore + (old @waiting)[1..]
+  }
+
+  claim every i in (old @left_ashore).size..@left_ashore.size {
+    not @hold.has_place_for(@left_ashore[i])
+  }
+
+  landing = try @preview(pose)
+  if @hold.load(landing.box.container, landing.box.column) != :firm {
+    @bad_drops += 1
+    return landing
+  }
+
+  @waiting.remove(0)
+  skipped = count_misfits(@hold, @waiting)
+  @left_ashore.extend(@waiting[..skipped])
+  @waiting.remove_range(0, skipped)
+  landing
+}
