@@ -1,0 +1,18 @@
+import ./crane { Pose, middle_of }
+import ./sketches { container }
+
+test "the bill adds up lifts, bad drops and cargo left ashore" {
+  cargo = [container(1, 1), container(2, 1), container(3, 1), container(4, 2), container(5, 4)]
+  var loading = Loading(4, 3, cargo)
+
+  // The first three make a tower, and the fourth is dropped on it before it goes on the floor.
+  for (column, length) in [(0, 1), (0, 1), (0, 1), (0, 2), (1, 2)] {
+    _ = loading.release(Pose { trolley: middle_of(column, length), swing: 0, velocity: 0 })
+  }
+
+  expect bill_for(loading) == Bill { lifts: 3, bad_drops: 1, left_ashore: 1 }
+  expect bill_for(loading).total() == 750
+}
+
+expect dollars(0) == "$0"
+expect dollars(1250) == "$1,250"

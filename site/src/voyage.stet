@@ -1,0 +1,83 @@
+// What happens to a loaded hold at each of the five ports.
+import ./blocking { Fate, fates_at }
+import ./cargo { Port }
+import ./hold { Hold, Stowed }
+
+// A call at one port. `fates` has an entry for each container that's aboard on arrival.
+pub data Call { port: Port, arriving: Hold, fates: List<Fate>, leaving: Hold }
+
+pub fn Call.count(self, fate: Fate) -> Size { @fates.count(it => it == fate) }
+
+fn call_at(port: Port, hold: Hold) -> Call {
+  claim result.port == port and result.arriving == hold
+  claim result.fates == fates_at(port, hold.stowed)
+  claim result.leaving.stowed.map(box => box.container)
+    == hold.stowed.map(box => box.container).filter(container => container.port != port)
+
+  var leaving = hold
+  leaving.unload(port)
+  Call { port, arriving: hold, fates: fates_at(port, hold.stowed), leaving }
+}
+
+pub fn calls_of(hold: Hold) -> List<Call> {
+  claim result.size == 5 and result[0].arriving == hold
+  claim every i in 1..5 { result[i].arriving == result[i - 1].leaving }
+  claim every i, call in result {
+    Int(call.port) == i and call.fates == fates_at(call.port, call.arriving.stowed)
+  }
+
+  // The ship ends its voyage empty.
+  claim result[4].leaving.stowed.is_empty()
+
+  var calls = List<Call>(), aboard = copy hold
+  for at, port in Port.all {
+    invariant calls.size == at
+    invariant if at == 0 {
+      aboard == hold
+    } else {
+      calls[0].arriving == hold and calls[at - 1].leaving == aboard
+    }
+
+    invariant every i in 1..at { calls[i].arriving == calls[i - 1].leaving }
+    invariant every i, call in calls {
+      Int(call.port) == i and call.fates == fates_at(call.port, call.arriving.stowed)
+    }
+
+    invariant every container in aboard.stowed.map(box => box.container) {
+      Int(container.port) >= at
+    }
+
+    call = call_at(port, aboard)
+    aboard = call.leaving
+    calls.push(call)
+  }
+
+  calls
+}
+
+pub fn count_lifts(calls: [Call]) -> Int { calls.sum(call => Int(call.count(:lifted))) }
+
+// How many times the container with this id is lifted aside.
+pub fn lifts_of(id: Int, calls: [Call]) -> Size {
+  calls.count(call => {
+    at = call.arriving.stowed.find_where(box => box.container.id == id) else return false
+    call.fates[at] == :lifted
+  })
+}
+
+// The deliveries that `box` would block if it went on top of this hold, from the first port on.
+pub fn trapped_by(box: Stowed, hold: Hold) -> List<Stowed> {
+  var trapped = List<Stowed>()
+  for port in Port.all[..Int(box.container.port)] {
+    // These can't be reached at this port until `box` has been lifted.
+    var pinned: List<Stowed> = [box]
+    for under in hold.stowed.reversed() {
+      is_aboard = Int(under.container.port) >= Int(port)
+      if is_aboard and pinned.any(above => above.shares_column(under)) { pinned.push(under) }
+    }
+
+    trapped.append(pinned.filter(it => it.container.port == port))
+  }
+
+  trapped
+}
