@@ -1,0 +1,96 @@
+// The bosun's stow, which sets the bill to beat. A beam search proposes a column for each
+// container, and the game's own rules then load and price that plan.
+import ./bill { ashore_fee, lift_fee }
+import ./cargo { Container }
+import ./crane { Pose, middle_of }
+import ./loading { Loading }
+
+// How many plans are kept after each container. A wider search is better, and slower.
+const beam_width = 150
+
+// All that matters about a column for what's dropped on it later. `dug_at` has a bit for each port
+// at which any of its containers comes out, whether to be delivered or lifted aside.
+data Stack { height: Int = 0, dug_at: u8 = 0 }
+
+data Plan { stacks: List<Stack>, columns: List<Int> = [], cost: Int = 0 }
+
+// Finishes this loading as the bosun would. Its hold has to be empty.
+pub fn stow(take loading: Loading) -> Loading {
+  require loading.hold.stowed.is_empty()
+
+  for column in best_plan(loading).columns {
+    trolley = middle_of(column, loading.waiting[0].length)
+    _ = loading.release(Pose { trolley, swing: 0, velocity: 0 })
+  }
+
+  loading
+}
+
+fn best_plan(loading: Loading) -> Plan {
+  var plans: List<Plan> = [Plan { stacks: List.filled(loading.hold.columns, Stack {}) }]
+  for container in loading.waiting {
+    plans = most_promising(plans.flat_map(plan => plan.next_steps(container, loading.hold.tiers)))
+  }
+
+  plans.min_by(plan => plan.cost) else panic("every plan has a next step")
+}
+
+// Of the plans that leave the hold in the same state, only the cheapest is kept.
+fn most_promising(plans: [Plan]) -> List<Plan> {
+  ranks = List.filled_by(plans.size, at => (plans[at].cost + plans[at].risk(), at))
+  var kept = List<Plan>(), seen = Set<List<Stack>>()
+  for (_, at) in ranks.sorted() {
+    if kept.size == beam_width { break }
+    if seen.has(plans[at].stacks) { continue }
+    seen.add(plans[at].stacks)
+    kept.push(plans[at])
+  }
+
+  kept
+}
+
+// A guess, in dollars, at the trouble ahead. Early ports on top and uneven stacks both add to it.
+fn Plan.risk(self) -> Int {
+  var risk = 0
+  for at, stack in @stacks {
+    for port in 0..4 {
+      if (stack.dug_at >> port) & 1 == 1 { risk += 5 * (4 - port) }
+    }
+
+    if at > 0 and stack.height != @stacks[at - 1].height { risk += 10 }
+  }
+
+  risk
+}
+
+fn Plan.next_steps(self, container: Container, tiers: Int) -> List<Plan> {
+  var steps = List<Plan>()
+  for column in 0..=@stacks.size - container.length {
+    if @with_drop(container, column, tiers) is some(step) { steps.push(step) }
+  }
+
+  if steps.is_empty() { steps.push(Plan { ..self, cost: @cost + ashore_fee }) }
+  steps
+}
+
+fn Plan.with_drop(self, container: Container, column: Int, tiers: Int) -> Plan? {
+  end = column + container.length
+  floor = @stacks[column].height
+  if floor == tiers or @stacks[end - 1].height != floor { return none }
+
+  var dug_below: u8 = 0
+  for stack in @stacks[column..end] {
+    if stack.height > floor { return none }
+    dug_below |= stack.dug_at
+  }
+
+  own_port: u8 = 1 << Int(container.port)
+  lifted_at = dug_below & (own_port - 1)
+  var stacks = @stacks
+  for edit stack in stacks[column..end] {
+    stack.height = floor + 1
+    stack.dug_at |= lifted_at | own_port
+  }
+
+  Plan { stacks, columns: @columns + [column], cost: @cost + lift_fee * lifted_at.count_ones() }
+}
