@@ -1,0 +1,88 @@
+// The voyages that there are to choose from, and their cargo.
+import random
+import time
+import ./cargo { Container, Length, Port }
+import ./crane { Motion }
+import ./hold { Columns, Tiers }
+import ./loading { Loading }
+
+pub type Sky = morning | noon | sunset | night | gale
+
+pub data Charter {
+  // The name under which its best bill is saved. It's none for a voyage that never comes again.
+  record_key: Text?,
+  title: Text,
+  columns: Columns,
+  tiers: Tiers,
+  // How many containers there are of each length, from one cell to four.
+  counts: [Int; 4],
+  sky: Sky,
+  seed: Int,
+}
+
+// Shares the containers evenly among the ports, and then shuffles them.
+pub fn Charter.cargo(self) -> List<Container> {
+  var lengths = List<Length>()
+  for at, count in @counts { lengths.grow_by(count, at + 1) }
+  var ports = List.filled_by(lengths.size, at => Port.all[at % Port.all.size])
+
+  var rng = random.new(@seed)
+  rng.shuffle(edit lengths)
+  rng.shuffle(edit ports)
+  List.filled_by(lengths.size, id => Container { id, port: ports[id], length: lengths[id] })
+}
+
+pub fn Charter.start_loading(self) -> Loading { Loading(@columns, @tiers, @cargo()) }
+
+// These get harder in order. Their seeds were picked so that looking ahead pays.
+pub table Route | title: Str | columns: Columns | tiers: Tiers | counts: [Int; 4] | sky: Sky
+    | seed: Int {
+  maiden      | "Maiden Voyage"    | 6  | 4 | [6, 4, 0, 0] | :morning | 7
+  bridges     | "Building Bridges" | 8  | 4 | [5, 5, 2, 0] | :noon    | 11
+  breeze      | "Evening Breeze"   | 8  | 5 | [6, 6, 3, 0] | :sunset  | 1
+  long_haul   | "The Long Haul"    | 10 | 5 | [6, 6, 4, 1] | :noon    | 10
+  night_shift | "Night Shift"      | 7  | 6 | [8, 7, 3, 0] | :night   | 2
+  gale        | "Gale Warning"     | 12 | 5 | [8, 8, 5, 3] | :gale    | 5
+}
+
+// If a sweep lasted a whole number of swings, the container would always rush past the same
+// columns. These were picked so that each column gets its turn, which a test checks.
+table motion_under(sky: Sky) -> Motion {
+  :morning => Motion { speed: 1.3, reach: 0.35, period: 2.8 }
+  :noon    => Motion { speed: 1.6, reach: 0.5, period: 3.15 }
+  :sunset  => Motion { speed: 1.6, reach: 0.75, period: 2.5 }
+  :night   => Motion { speed: 2.0, reach: 0.8, period: 2.7 }
+  :gale    => Motion { speed: 2.0, reach: 1.05, period: 2.0 }
+}
+
+pub fn Charter.motion(self) -> Motion { motion_under(@sky) }
+
+pub fn Route.charter(self) -> Charter {
+  Charter {
+    record_key: @name,
+    title: @title,
+    columns: @columns,
+    tiers: @tiers,
+    counts: @counts,
+    sky: @sky,
+    seed: @seed,
+  }
+}
+
+pub fn surprise(seed: Int) -> Charter {
+  skies = [Sky.noon, Sky.sunset, Sky.night]
+  Charter {
+    record_key: none,
+    title: "Surprise Cargo",
+    columns: 10,
+    tiers: 5,
+    counts: [7, 7, 3, 1],
+    sky: skies[seed.floor_mod(skies.size)],
+    seed,
+  }
+}
+
+// Everyone gets the same cargo on the same date.
+pub fn daily(date: time.Date) -> Charter {
+  Charter { ..surprise(date.day_number()), record_key: "{date}", title: "Cargo of {date}" }
+}

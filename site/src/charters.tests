@@ -1,0 +1,51 @@
+import ./bill { bill_for }
+import ./bosun
+
+fn every_kind() -> List<Charter> {
+  Route.all.map(route => route.charter()) + [surprise(0), surprise(1), surprise(2)]
+}
+
+test "the cargo has the lengths that were ordered, and something for every port" {
+  for charter in every_kind() {
+    cargo = charter.cargo()
+    for at, count in charter.counts { expect cargo.count(it => it.length == at + 1) == count }
+    for port in Port.all { expect cargo.count(it => it.port == port) >= 2 }
+  }
+}
+
+test "the bosun gets all of every route's cargo aboard" {
+  bills = Route.all.map(route => bill_for(bosun.stow(route.charter().start_loading())))
+  expect bills.all(bill => bill.left_ashore == 0)
+  expect bills.map(bill => bill.total()) == [0, 0, 100, 100, 100, 300]
+}
+
+test "a date always has the same cargo, and the next day has another" {
+  date = time.Date.of(2027, 3, 1) else panic("that date exists")
+  next = date.plus_days(1) else panic("so does the next")
+  expect daily(date).cargo() == daily(date).cargo()
+  expect daily(date).cargo() != daily(next).cargo()
+}
+
+// The longest that each column stays under the crane's aim, in hundredths of a second.
+fn best_chances(charter: Charter, length: Length, from: F64, seconds: Int) -> List<Int> {
+  var chances = List.filled(charter.columns - length + 1, 0), held = 0, last = 0
+  for tick in 0..seconds * 100 {
+    pose = charter.motion().pose_at(from + F64(tick) / 100.0, charter.columns)
+    column = pose.landing_column(length, charter.columns)
+    held = if column == last { held + 1 } else { 1 }
+    last = column
+    chances[column] = max(chances[column], held)
+  }
+
+  chances
+}
+
+test "within half a minute, the crane offers every column for a third of a second" {
+  for charter in every_kind() {
+    for length in 1..=4 {
+      for from in [0.0, 45.0, 170.0, 600.0] {
+        expect best_chances(charter, length, from, 30).all(chance => chance >= 33)
+      }
+    }
+  }
+}
