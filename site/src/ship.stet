@@ -12,7 +12,7 @@ pub view Ship(columns: Int, tiers: Int, stowed: List<Stowed>) {
   <Hull width={@width}/>
   <Guides columns={columns} tiers={tiers}/>
   for box in stowed key box.container.id {
-    <Crate class="stowed" container={box.container} spot={spot_of(box)}/>
+    <Crate class="stowed" data-id={box.container.id} container={box.container} spot={spot_of(box)}/>
   }
 }
 

@@ -1,8 +1,8 @@
 // The picture of the game.
-import ./containers { Crate }
 import ./game
-import ./gantry { Gantry, Hoist }
-import ./layout { crane_x, hanging_spot, rail_y, width_of }
+import ./gantry { Gantry }
+import ./layout { rail_y, width_of }
+import ./loading_scene { LoadingCrane }
 import ./ship { Ship }
 
 live columns = game.charter.columns
@@ -20,18 +20,10 @@ pub view Stage() {
     viewBox={view_box()}
     role="img"
     aria-label="The ship"
+    on.pointerdown={if event.button == 0 { game.drop() }}
   >
     <Gantry columns={@columns} tiers={@tiers}/>
     <Ship columns={@columns} tiers={@tiers} stowed={game.loading.hold.stowed}/>
     <LoadingCrane/>
   </svg>
-}
-
-view LoadingCrane() {
-  live hook = hanging_spot(game.pose, @tiers)
-
-  if game.loading.waiting.first() is some(container) {
-    <Crate class="carried" container={container} spot={@hook}/>
-  }
-  <Hoist x={crane_x(game.pose.trolley)} hook={@hook} tiers={@tiers}/>
 }
