@@ -8,9 +8,6 @@
   --radius: 10px;
   --font-sans: ui-rounded, "Avenir Next", "Segoe UI", system-ui, sans-serif;
   --font-heading: var(--font-sans);
-  --steel: #d8674a;
-  --cable: #14213a;
-  --window: #7fc4e0;
 }
 
 .port-redcliff { --paint: #ee5a4b; --paint-dark: #9c2b22; }
@@ -20,4 +17,3 @@
 .port-violet { --paint: #a97bea; --paint-dark: #603aa3; }
 
 .game { display: grid; grid-template: auto minmax(0, 1fr) auto / minmax(0, 1fr); height: 100dvh; }
-.stage { width: 100%; height: 100%; background: #9fd4ee; }

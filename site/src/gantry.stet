@@ -11,7 +11,10 @@ pub view Gantry(columns: Int, tiers: Int) {
 
   for x in [@left, @right] key x.to_int_clamped() {
     <path class="lattice" d={zigzag(x - 11.0, @rail, 22.0, quay_y - @rail, is_upright: true)}/>
-    <path class="steel" d="M {x - 11.0} {@rail} V {quay_y} M {x + 11.0} {@rail} V {quay_y}"/>
+    <path
+      class="steel"
+      d="M {x - 11.0} {@rail - 6.0} V {quay_y} M {x + 11.0} {@rail - 6.0} V {quay_y}"
+    />
     <rect class="foot" x={x - 26.0} y={quay_y - 14.0} width="52" height="14" rx="3"/>
   }
   <path class="lattice" d={zigzag(@left - 30.0, @rail - 28.0, 22.0, @right - @left + 60.0)}/>

@@ -1,12 +1,15 @@
 // The picture of the game.
 import ./game
-import ./gantry { Gantry }
+import ./gantry { Gantry, quay_y }
+import ./harbors { Coast, Quay }
 import ./layout { rail_y, width_of }
 import ./loading_scene { LoadingCrane }
 import ./ship { Ship }
+import ./weather { Haze, Rain, Sky, Waves }
 
 live columns = game.charter.columns
 live tiers = game.charter.tiers
+live middle = width_of(@columns) / 2.0
 
 // This much is always in view. The scenery runs on past it, to fill a window of any shape.
 fn view_box() -> Text {
@@ -22,8 +25,18 @@ pub view Stage() {
     aria-label="The ship"
     on.pointerdown={if event.button == 0 { game.drop() }}
   >
+    <Sky distance={0.0}/>
+    <g transform="translate({@middle} {quay_y})">
+      <Coast port={none} margin={@middle + 240.0}/><Quay/>
+    </g>
+    <Haze/>
     <Gantry columns={@columns} tiers={@tiers}/>
+    <Waves row={0} y={-6.0} distance={0.0}/>
     <Ship columns={@columns} tiers={@tiers} stowed={game.loading.hold.stowed}/>
+    for row in 1..=3 {
+      <Waves row={row} y={F64(row) * 24.0 + 2.0} distance={0.0}/>
+    }
     <LoadingCrane/>
+    if game.charter.sky == :gale { <Rain/> }
   </svg>
 }
