@@ -14,10 +14,12 @@ pub var seconds = 0.0
 
 pub live pose = @charter.motion().pose_at(@seconds, @charter.columns)
 
+// Where the container would come down now. It's none unless the crane is holding one.
+pub live preview = if @hook == :holding { @loading.preview(@pose) } else { none }
+
 // The pose is the one that was last drawn, so a drop goes where the player saw that it would.
 pub fn drop() {
-  if @hook != :holding { return }
-  landing = @loading.preview(@pose) else return
+  landing = @preview else return
   @hook = :dropping(Fall { pose: @pose, landing, tiers: @charter.tiers }, @seconds)
 }
 

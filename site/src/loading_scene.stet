@@ -4,10 +4,12 @@ import ./game
 import ./gantry { Hoist }
 import ./hold { Stowed, has_footing }
 import ./layout { Spot, crane_x, hanging_spot }
+import ./marker { Marker }
 
 live clamp = hanging_spot(game.pose, game.charter.tiers)
 
 pub view LoadingCrane() {
+  if game.preview is some(landing) { <Marker landing={landing}/> }
   if game.loading.waiting.first() is some(container) {
     <Crate class="carried" key={container.id} container={container} spot={carried_spot()}/>
   }

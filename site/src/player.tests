@@ -1,5 +1,5 @@
 // Helpers that read the page and play it, going only by what's drawn.
-import test_tabs { BrowserTab, css }
+import test_tabs { BrowserTab, becomes_true, css, open_blank_tab, wait }
 
 // The x and y in an element's transform, which begins "translate(X Y)".
 pub fn position(tab: BrowserTab, target: Str) -> (F64, F64) {
@@ -20,4 +20,26 @@ pub fn cell_of(tab: BrowserTab, id: Int) -> (Int, Int) {
 
 pub fn number(tab: BrowserTab, target: Str, attribute: Str) -> F64 {
   tab.attribute(target, attribute)?.to_float() else panic("that attribute isn't a number")
+}
+
+// Opens the game at ten frames a second, which is enough to aim and much quicker to test.
+pub fn open_game() -> BrowserTab {
+  tab = open_blank_tab()
+  tab.set_frame_rate(10)
+  tab.visit("/")
+  tab
+}
+
+// Waits until the marker's left end is at this column.
+pub fn aim_at(tab: BrowserTab, column: Int) {
+  expect becomes_true(60s, () => number(tab, css(".marker"), "x") == F64(column * 60))
+}
+
+// Drops a container at each of these columns in turn.
+pub fn drop_at(tab: BrowserTab, columns: [Int]) {
+  for column in columns {
+    aim_at(tab, column)
+    tab.press("space")
+    wait(1s)
+  }
 }

@@ -1,0 +1,77 @@
+// The marker that shows where the container would land if it were let go now, and at what cost.
+import ./bill { dollars, lift_fee }
+import ./containers { Paintwork }
+import ./fall { Fall }
+import ./game
+import ./hold { Stowed, has_footing }
+import ./layout { cell_height, cell_width, floor_of, spot_of, width_of }
+import ./loading { Landing }
+import ./voyage { trapped_by }
+
+pub view Marker(landing: Landing) {
+  live box = landing.box
+  live trapped = if landing.fit == :firm { trapped_by(@box, game.loading.hold) } else { [] }
+  live fee = lift_fee * Set.of(@trapped.map(it => it.container.port)).size
+  live tone: Literal = if landing.fit != :firm {
+    "bad"
+  } else if @fee > 0 {
+    "costly"
+  } else {
+    "free"
+  }
+
+  <g class={@tone}>
+    <path
+      class="path"
+      d={flight_path(Fall { pose: game.pose, landing, tiers: game.charter.tiers })}
+    />
+    for under in @trapped key under.container.id { <Outline box={under} class="trapped"/> }
+    <g class="ghost" transform={spot_of(@box).transform()}>
+      <Paintwork container={@box.container}/>
+    </g>
+    <Outline box={@box} class="marker"/>
+    if landing.fit == :unsupported { <LooseEnds box={@box}/> }
+    match landing.fit {
+      :firm => if @fee > 0 { <Label box={@box} words="+{dollars(@fee)}"/> }
+      :unsupported => <Label box={@box} words="No support"/>
+      :too_high => <Label box={@box} words="Too high"/>
+    }
+  </g>
+}
+
+fn flight_path(fall: Fall) -> Text {
+  steps = 14
+  points = List.filled_by(steps + 1, step => fall.spot_at(fall.seconds() * F64(step) / F64(steps)))
+  lowest = spot_of(fall.landing.box).y - cell_height / 2.0
+  "M " + points.map(it => "{it.x.round_to(1)} {min(it.y, lowest).round_to(1)}").join(" L ")
+}
+
+view Outline(box: Stowed, ...rect) {
+  <rect
+    x={width_of(box.column)}
+    y={floor_of(box.tier + 1)}
+    width={width_of(box.container.length)}
+    height={cell_height}
+    rx="4"
+    ...
+  />
+}
+
+// A cross under each end that has nothing to stand on.
+view LooseEnds(box: Stowed) {
+  for column in [box.column, box.last_column()] {
+    if not has_footing(game.loading.hold.stowed, column, box.tier) {
+      (x, y) = (width_of(column) + cell_width / 2.0, floor_of(box.tier) + cell_height / 2.0)
+      <path class="loose-end" d="M {x - 8.0} {y - 8.0} l 16 16 m 0 -16 l -16 16"/>
+    }
+  }
+}
+
+view Label(box: Stowed, words: Str) {
+  live width = F64(words.size) * 10.5 + 20.0
+
+  <g class="label" transform="translate({spot_of(box).x} {floor_of(box.tier + 1) - 17.0})">
+    <rect x={-@width / 2.0} y="-12" width={@width} height="24" rx="12"/>
+    <text y="6">{words}</text>
+  </g>
+}

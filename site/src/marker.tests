@@ -1,0 +1,48 @@
+// The first route's cargo, as (port, length), is
+// (5, 1), (4, 2), (1, 1), (4, 1), (3, 1), (3, 1), (2, 2), (1, 2), (5, 1) and (2, 2).
+import test_tabs { css, wait }
+import ./player { aim_at, cell_of, drop_at, number, open_game }
+
+with test_tabs
+
+test "a container lands where the marker was" {
+  tab = open_game()
+  drop_at(tab, [5, 0, 1, 5])
+  expect [0, 1, 2, 3].map(id => cell_of(tab, id)) == [(5, 0), (0, 0), (1, 1), (5, 1)]
+
+  aim_at(tab, 1)
+  expect number(tab, css(".marker"), "y") == -132.0
+}
+
+test "the marker prices a drop, and outlines just the deliveries that it would trap" {
+  tab = open_game()
+  drop_at(tab, [0, 1, 2])
+  aim_at(tab, 2)
+  expect tab.texts(css(".label")) == ["+$100"]
+  expect number(tab, css(".trapped"), "x") == 120.0 and number(tab, css(".trapped"), "y") == -88.0
+
+  aim_at(tab, 1)
+  expect tab.count(css(".label")) == 0 and tab.count(css(".trapped")) == 0
+}
+
+test "an unsupported container is warned of, and goes back to the crane if it's dropped" {
+  tab = open_game()
+  drop_at(tab, [2])
+  aim_at(tab, 2)
+  expect tab.texts(css(".label")) == ["No support"]
+  expect tab.attribute(css(".loose-end"), "d")?.starts_with("M 202 -30 ") == true
+
+  // The second press comes while the crane is still fetching it.
+  drop_at(tab, [2])
+  tab.press("space")
+  wait(2s)
+  expect tab.texts(css(".stowed")) == ["5"] and tab.texts(css(".carried")) == ["4"]
+  expect tab.count(css(".marker")) == 1
+}
+
+test "the marker warns of a stack that's full" {
+  tab = open_game()
+  drop_at(tab, [0, 2, 0, 0, 0])
+  aim_at(tab, 0)
+  expect tab.texts(css(".label")) == ["Too high"]
+}
