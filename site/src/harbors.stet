@@ -13,9 +13,11 @@ pub view Coast(port: Port?, margin: F64) {
     />
     <g transform="translate({-margin - 40.0} 0)"><Landmark port={port}/></g>
     <g transform="translate({margin + 270.0} 0) scale(0.8)"><Landmark port={port}/></g>
-    for i in 0..34 {
-      <House x={i * 62 - 1060} height={34 + i * 37 % 41} shade={i % 3}/>
-    }
+    <g transform="scale(0.6)">
+      for i in 0..52 if i % 7 != 3 {
+        <House x={i * 62 - 1600} height={32 + i * i * 7 % 37} shade={i % 3}/>
+      }
+    </g>
   </g>
 }
 

@@ -10,7 +10,7 @@
 .funnel-band { fill: #f8f1e1; }
 .mast { fill: none; stroke: #f4ead5; stroke-width: 4; stroke-linecap: round; }
 
-.backdrop { fill: #12233c; opacity: 0.72; }
+.backdrop { fill: #12233c; opacity: 0.84; }
 .below-deck { fill: #12233c; }
 .grid { stroke: white; opacity: 0.13; }
 .load-line { stroke: white; stroke-width: 2; stroke-dasharray: 7 8; opacity: 0.6; }
