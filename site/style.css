@@ -5,6 +5,11 @@
 /* Each file of views has its own sheet. This one has what they share. */
 :root {
   --ink: #14213a;
+  --quiet: #a9b8d0;
+  --fee: #ffb95a;
+  --background: #14213a;
+  --card: #1b2b49;
+  --popover: #1b2b49;
   --radius: 10px;
   --font-sans: ui-rounded, "Avenir Next", "Segoe UI", system-ui, sans-serif;
   --font-heading: var(--font-sans);
@@ -16,4 +21,4 @@
 .port-bluehaven { --paint: #449ff0; --paint-dark: #1b5799; }
 .port-violet { --paint: #a97bea; --paint-dark: #603aa3; }
 
-.game { display: grid; grid-template: auto minmax(0, 1fr) auto / minmax(0, 1fr); height: 100dvh; }
+.game { display: grid; grid-template: auto minmax(0, 1fr) auto / minmax(0, 1fr); height: 100dvh; background: var(--ink); }

@@ -1,6 +1,10 @@
 // The state of the game, and everything that changes it.
+import ./bill { bill_for }
+import ./bosun
 import ./charters { Route }
 import ./fall { Fall, retrieval_seconds }
+import ./remarks
+import ./voyage { calls_of }
 
 // What the crane is doing. `since` is a time on its own clock.
 pub type Hook = holding | dropping(fall: Fall, since: F64) | retrieving(fall: Fall, since: F64)
@@ -8,6 +12,14 @@ pub type Hook = holding | dropping(fall: Fall, since: F64) | retrieving(fall: Fa
 pub var charter = Route.maiden.charter()
 pub var loading = @charter.start_loading()
 pub var hook = Hook.holding
+pub var remark: Text = remarks.opening
+
+// The voyage and its bill, if the ship sailed with what's aboard now.
+pub live calls = calls_of(@loading.hold)
+pub live bill = bill_for(@loading)
+
+live bosuns_stow = bosun.stow(@charter.start_loading())
+pub live par = bill_for(@bosuns_stow).total()
 
 // How long the crane has been running.
 pub var seconds = 0.0
@@ -44,6 +56,8 @@ fn advance(elapsed: F64) {
 }
 
 fn land(take fall: Fall) {
+  before = copy @loading
   _ = @loading.release(fall.pose)
+  @remark = remarks.on_drop(fall.landing, before, @loading)
   @hook = if fall.landing.fit == :firm { :holding } else { :retrieving(fall, @seconds) }
 }

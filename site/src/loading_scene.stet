@@ -1,12 +1,30 @@
 // What's drawn over the ship while she's being loaded.
+import ./bill { dollars, lift_fee }
 import ./containers { Crate }
 import ./game
 import ./gantry { Hoist }
 import ./hold { Stowed, has_footing }
-import ./layout { Spot, crane_x, hanging_spot }
+import ./layout { Spot, crane_x, floor_of, hanging_spot, width_of }
 import ./marker { Marker }
+import ./voyage { lifts_of }
 
 live clamp = hanging_spot(game.pose, game.charter.tiers)
+
+// A tag on each container that will have to be lifted aside, with what that will cost.
+pub view FeeTags() {
+  for box in game.loading.hold.stowed key box.container.id {
+    lifts = lifts_of(box.container.id, game.calls)
+    if lifts > 0 {
+      <g
+        class="tag"
+        transform="translate({width_of(box.last_column() + 1)} {floor_of(box.tier + 1)})"
+      >
+        <rect x="-41" y="-6" width="42" height="15" rx="5"/>
+        <text x="-20" y="6">{dollars(lifts * lift_fee)}</text>
+      </g>
+    }
+  }
+}
 
 pub view LoadingCrane() {
   if game.preview is some(landing) { <Marker landing={landing}/> }

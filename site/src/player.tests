@@ -30,6 +30,10 @@ pub fn open_game() -> BrowserTab {
   tab
 }
 
+pub fn status(tab: BrowserTab) -> Text { tab.texts(css("footer [role=status]")).join("") }
+pub fn fees(tab: BrowserTab) -> Text { tab.texts(css(".fees")).join("") }
+pub fn fees_by_port(tab: BrowserTab) -> List<Text> { tab.texts(css("header li small")) }
+
 // Waits until the marker's left end is at this column.
 pub fn aim_at(tab: BrowserTab, column: Int) {
   expect becomes_true(60s, () => number(tab, css(".marker"), "x") == F64(column * 60))

@@ -3,7 +3,7 @@ import ./game
 import ./gantry { Gantry, quay_y }
 import ./harbors { Coast, Quay }
 import ./layout { rail_y, width_of }
-import ./loading_scene { LoadingCrane }
+import ./loading_scene { FeeTags, LoadingCrane }
 import ./ship { Ship }
 import ./weather { Haze, Rain, Sky, Waves }
 
@@ -36,6 +36,7 @@ pub view Stage() {
     for row in 1..=3 {
       <Waves row={row} y={F64(row) * 24.0 + 2.0} distance={0.0}/>
     }
+    <FeeTags/>
     <LoadingCrane/>
     if game.charter.sky == :gale { <Rain/> }
   </svg>

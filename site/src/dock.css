@@ -1,0 +1,40 @@
+footer { display: flex; align-items: center; gap: 10px 24px; padding: 12px 20px; min-height: 96px; }
+.news { display: grid; flex: 1; gap: 4px; min-width: 0; }
+[role="status"] { margin: 0; font-size: 1.02rem; font-weight: 600; line-height: 1.3; }
+
+.queue { --cell: 24px; display: flex; align-items: start; gap: 8px; min-width: 0; }
+.queue span { font-size: 0.8rem; line-height: 34px; color: var(--quiet); white-space: nowrap; }
+
+/* The queue scrolls when it's long, so that the picture keeps its size. */
+ol { display: flex; gap: 4px; height: 42px; margin: 0 0 -8px; padding: 4px; overflow: auto; list-style: none; scrollbar-width: thin; }
+li {
+  flex: none;
+  height: 26px;
+  width: calc(var(--cell) * var(--length));
+  margin: 0;
+  border-radius: 4px;
+  /* A seam between each two cells makes the length easy to count. */
+  background: linear-gradient(to left, var(--paint-dark) 1px, transparent 0) 0 100% / var(--cell) 5px repeat-x,
+    var(--paint);
+  color: var(--ink);
+  font-size: 0.9rem;
+  font-weight: 800;
+  line-height: 26px;
+  text-align: center;
+}
+li:first-child { outline: 2px solid white; outline-offset: 1px; margin-right: 3px; }
+.length-1 { --length: 1; }
+.length-2 { --length: 2; }
+.length-3 { --length: 3; }
+.length-4 { --length: 4; }
+
+.main { min-width: 210px; height: 60px; font-size: 1.2rem; font-weight: 800; touch-action: manipulation; }
+kbd { border: 1px solid; background: none; color: inherit; font-size: 0.7rem; opacity: 0.75; }
+@media (hover: none) { kbd { display: none; } }
+
+@media (max-width: 640px) {
+  footer { flex-direction: column; align-items: stretch; padding: 10px 12px 14px; }
+  [role="status"] { min-height: 2.6em; font-size: 0.92rem; }
+  .queue { --cell: 19px; }
+  ol { flex-wrap: wrap; align-content: start; height: 64px; margin: 0; }
+}

@@ -1,0 +1,58 @@
+import test_tabs { css, wait }
+import ./player { aim_at, drop_at, fees, fees_by_port, open_game, status }
+
+with test_tabs
+
+test "the queue lists what comes after the container on the crane" {
+  tab = open_game()
+  expect tab.texts(css(".queue li")) == ["4", "1", "4", "3", "3", "2", "1", "5", "2"]
+  expect tab.texts(css(".queue .length-2")) == ["4", "2", "1", "2"]
+  drop_at(tab, [0])
+  expect tab.texts(css(".queue li")) == ["1", "4", "3", "3", "2", "1", "5", "2"]
+  expect tab.name_of(css(".queue li:first-child")) == "1 cell for port 1"
+}
+
+test "the Drop button drops once, however long it's held, and works by Enter too" {
+  tab = open_game()
+  tab.hover("Drop")
+  tab.pointer_down()
+  wait(2s)
+  tab.pointer_up()
+  wait(2s)
+  expect tab.count(css(".stowed")) == 1 and fees(tab) == "$0"
+
+  aim_at(tab, 0)
+  tab.press_in("Drop", "enter")
+  wait(1s)
+  expect tab.count(css(".stowed")) == 2
+}
+
+test "each drop's cost is told, tagged and charged to the right port" {
+  tab = open_game()
+  drop_at(tab, [0, 1, 3])
+  expect status(tab) == "A clean stow." and fees(tab) == "$0"
+
+  // A 4 goes on the 1, and then a 3 on the 4.
+  drop_at(tab, [3])
+  expect status(tab) == "That one will be in the way at 1 port: $100."
+  drop_at(tab, [3])
+  expect tab.texts(css(".tag")) == ["$100", "$100"]
+  expect fees_by_port(tab) == ["$200", "$0", "$0", "$0", "$0"] and fees(tab) == "$200"
+}
+
+test "a bad drop costs $50" {
+  tab = open_game()
+  drop_at(tab, [2, 2])
+  expect status(tab) == "Both ends need support. Taking it back costs $50."
+  expect fees(tab) == "$50"
+}
+
+test "containers that have no place are left ashore at $400 each" {
+  tab = open_game()
+
+  // This leaves the columns 0, 2, 1, 2, 0 and 2 high, where nothing of two cells can stand.
+  drop_at(tab, [3, 1, 3, 5, 5, 1])
+  expect status(tab) == "A clean stow. 2 containers left ashore for want of a place: $800."
+  expect tab.texts(css(".carried")) == ["5"] and tab.texts(css(".queue li")) == ["2"]
+  expect fees(tab) == "$800"
+}

@@ -1,0 +1,33 @@
+// What the page says about each drop.
+import ./bill { ashore_fee, bad_drop_fee, dollars, lift_fee }
+import ./loading { Landing, Loading }
+import ./voyage { calls_of, lifts_of }
+
+pub const opening = "Low numbers leave first, so keep them on top."
+
+// `before` and `after` are the loading on each side of this drop.
+pub fn on_drop(landing: Landing, before: Loading, after: Loading) -> Text {
+  var sentences: List<Text> = [on_landing(landing, after)]
+  stranded = after.left_ashore.size - before.left_ashore.size
+  if stranded > 0 {
+    sentences.push(
+      "{stranded.with_noun("container")} left ashore for want of a place: {dollars(stranded * ashore_fee)}."
+    )
+  }
+
+  if after.is_finished() { sentences.push("She's ready to sail.") }
+  sentences.join(" ")
+}
+
+fn on_landing(landing: Landing, after: Loading) -> Text {
+  retrieval = "Taking it back costs {dollars(bad_drop_fee)}."
+  match landing.fit {
+    :unsupported => "Both ends need support. {retrieval}"
+    :too_high => "That's over the top of the hold. {retrieval}"
+    :firm => {
+      lifts = lifts_of(landing.box.container.id, calls_of(after.hold))
+      if lifts == 0 { return "A clean stow." }
+      "That one will be in the way at {lifts.with_noun("port")}: {dollars(lifts * lift_fee)}."
+    }
+  }
+}

@@ -1,0 +1,51 @@
+header { display: flex; align-items: center; gap: 8px 28px; padding: 10px 20px; }
+hgroup { display: block; white-space: nowrap; }
+h1 { margin: 0; font-size: 1.15rem; font-weight: 800; line-height: 1.25; }
+hgroup p { margin: 0; font-size: 0.85rem; color: var(--quiet); }
+
+ol { display: flex; flex: 1; justify-content: center; gap: 2px; margin: 0; padding: 0; list-style: none; }
+li {
+  display: grid;
+  grid-template-columns: auto auto;
+  align-items: center;
+  gap: 0 7px;
+  margin: 0;
+  padding: 4px 9px 4px 5px;
+  border-radius: 10px;
+  font-size: 0.8rem;
+  line-height: 1.25;
+  white-space: nowrap;
+}
+li b {
+  grid-row: span 2;
+  display: grid;
+  place-items: center;
+  width: 28px;
+  height: 28px;
+  border-radius: 7px;
+  background: var(--paint);
+  color: var(--ink);
+  font-size: 1rem;
+}
+li small { min-width: 4ch; font-size: inherit; color: var(--quiet); font-variant-numeric: tabular-nums; }
+li .charged { color: var(--fee); font-weight: 700; }
+
+dl { display: flex; gap: 18px; margin: 0; text-align: end; white-space: nowrap; }
+dl div { display: block; }
+dt { font-size: 0.75rem; color: var(--quiet); }
+dd { margin: 0; font-size: 1.2rem; font-weight: 800; line-height: 1.2; font-variant-numeric: tabular-nums; }
+.fees { color: var(--fee); }
+
+/* The ports' names are kept for screen readers. */
+@media (max-width: 1180px) {
+  .name { position: absolute; clip-path: inset(50%); width: 1px; overflow: hidden; }
+  li b { grid-row: auto; }
+}
+@media (max-width: 880px) and (min-height: 481px) {
+  header { flex-wrap: wrap; gap: 4px 12px; padding: 8px 12px; }
+  hgroup { flex: 1; }
+  h1 { font-size: 1rem; }
+  ol { order: 2; flex-basis: 100%; justify-content: space-between; gap: 0; }
+  li { gap: 4px; padding: 3px; font-size: 0.75rem; }
+  li b { width: 24px; height: 24px; font-size: 0.9rem; }
+}
