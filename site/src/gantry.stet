@@ -1,7 +1,5 @@
 // The drawing of the crane.
-import ./layout { Spot, cell_height, rail_y, width_of }
-
-pub const quay_y = -44.0
+import ./layout { Spot, cell_height, quay_y, rail_y, width_of }
 
 // The frame, which spans the ship and the yard beyond her bow.
 pub view Gantry(columns: Int, tiers: Int) {

@@ -4,6 +4,7 @@ import ./hold { Stowed }
 
 pub const cell_width = 60.0
 pub const cell_height = 44.0
+pub const quay_y = -44.0
 
 // The gap between a hanging container and the top of the hold.
 pub const clearance = 62.0

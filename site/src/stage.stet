@@ -1,8 +1,8 @@
 // The picture of the game.
 import ./game
-import ./gantry { Gantry, quay_y }
+import ./gantry { Gantry }
 import ./harbors { Coast, Quay }
-import ./layout { rail_y, width_of }
+import ./layout { quay_y, rail_y, width_of }
 import ./loading_scene { FeeTags, LoadingCrane }
 import ./ship { Ship }
 import ./weather { Haze, Rain, Sky, Waves }
