@@ -9,7 +9,11 @@ pub view Dock() {
       <p role="status">{game.remark}</p>
       <Queue/>
     </div>
-    <DropButton/>
+    if game.loading.is_finished() {
+      <button class="primary main" on.click={game.set_sail()}>"Set sail"</button>
+    } else {
+      <DropButton/>
+    }
   </footer>
 }
 

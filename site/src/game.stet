@@ -1,9 +1,12 @@
-// The state of the game, and everything that changes it.
+// The state of the ship that's being loaded, and the clock that drives the page.
 import ./bill { bill_for }
 import ./bosun
 import ./charters { Route }
 import ./fall { Fall, retrieval_seconds }
+import ./layout { crane_x }
+import ./playback
 import ./remarks
+import ./script { script_for }
 import ./voyage { calls_of }
 
 // What the crane is doing. `since` is a time on its own clock.
@@ -35,18 +38,23 @@ pub fn drop() {
   @hook = :dropping(Fall { pose: @pose, landing, tiers: @charter.tiers }, @seconds)
 }
 
-task run_crane {
+pub fn set_sail() {
+  if @loading.is_finished() { playback.start(script_for(@calls), crane_x(@pose.trolley)) }
+}
+
+task run_clock {
   var last_frame = await Window.next_frame()
   loop {
     now = await Window.next_frame()
 
     // A hidden tab gets no frames, so a long gap counts as a short one.
-    advance(min(now - last_frame, 100.0) / 1000.0)
+    elapsed = min(now - last_frame, 100.0) / 1000.0
+    if playback.has_sailed { playback.advance(elapsed) } else { run_crane(elapsed) }
     last_frame = now
   }
 }
 
-fn advance(elapsed: F64) {
+fn run_crane(elapsed: F64) {
   @seconds += elapsed
   match @hook {
     :dropping(fall, since) if @seconds - since >= fall.seconds() => land(fall)

@@ -5,3 +5,5 @@
 .cab, .clamp { fill: #ffc93c; stroke: var(--ink); stroke-width: 2; stroke-linejoin: round; }
 .cab-window { fill: var(--ink); }
 .wheel { fill: var(--ink); stroke: #d9e2ec; stroke-width: 2; }
+.sign rect { fill: var(--paint); stroke: var(--ink); stroke-width: 3; }
+.sign text { fill: var(--ink); font-size: 25px; font-weight: 800; text-anchor: middle; }

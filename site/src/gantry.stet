@@ -1,10 +1,11 @@
 // The drawing of the crane.
+import ./cargo { Port }
 import ./layout { Spot, cell_height, quay_y, rail_y, width_of }
 
 // The frame, which spans the ship and the yard beyond her bow.
-pub view Gantry(columns: Int, tiers: Int) {
+pub view Gantry(columns: Int, tiers: Int, port: Port?) {
   live left = -178.0
-  live right = width_of(columns) + 402.0
+  live right = width_of(columns) + 362.0
   live rail = rail_y(tiers)
 
   for x in [@left, @right] key x.to_int_clamped() {
@@ -17,6 +18,15 @@ pub view Gantry(columns: Int, tiers: Int) {
   }
   <path class="lattice" d={zigzag(@left - 30.0, @rail - 28.0, 22.0, @right - @left + 60.0)}/>
   <rect class="steel" x={@left - 30.0} y={@rail - 28.0} width={@right - @left + 60.0} height="22"/>
+  if port is some(here) {
+    <g
+      class="sign port-{here.name}"
+      transform="translate({width_of(columns) / 2.0} {@rail - 42.0})"
+    >
+      <rect x="-125" y="-21" width="250" height="42" rx="9"/>
+      <text y="9">"{here.number()} · {here.title}"</text>
+    </g>
+  }
 }
 
 // The braces of a girder that starts at (x, y).

@@ -11,8 +11,10 @@ pub view Coast(port: Port?, margin: F64) {
       class="near"
       d="M -1300 0 Q -1000 -130 -720 -84 T -200 -70 T 380 -96 T 900 -80 T 1300 0 Z"
     />
-    <g transform="translate({-margin - 40.0} 0)"><Landmark port={port}/></g>
-    <g transform="translate({margin + 270.0} 0) scale(0.8)"><Landmark port={port}/></g>
+    <g transform="translate({-margin} 0) scale(0.85)"><Landmark port={port}/></g>
+    if port is not none {
+      <g transform="translate({margin} 0)"><Landmark port={port}/></g>
+    }
     <g transform="scale(0.6)">
       for i in 0..52 if i % 7 != 3 {
         <House x={i * 62 - 1600} height={32 + i * i * 7 % 37} shade={i % 3}/>

@@ -47,3 +47,11 @@ pub fn drop_at(tab: BrowserTab, columns: [Int]) {
     wait(1s)
   }
 }
+
+// A stow of the first route that has two lifts at port 1, and one at port 2.
+//
+//     . . . 5 . .
+//     2-2 . 1-1 .
+//     3 4 . 2-2 .
+//     5 4-4 1 3 .
+pub const costly_stow = [0, 1, 3, 1, 0, 4, 3, 3, 3, 0]

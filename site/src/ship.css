@@ -10,6 +10,7 @@
 .funnel-band { fill: #f8f1e1; }
 .mast { fill: none; stroke: #f4ead5; stroke-width: 4; stroke-linecap: round; }
 
+.prop { fill: none; stroke: #cf9c5d; stroke-width: 4; stroke-linejoin: round; }
 .backdrop { fill: #12233c; opacity: 0.84; }
 .below-deck { fill: #12233c; }
 .grid { stroke: white; opacity: 0.13; }

@@ -12,7 +12,22 @@ pub view Ship(columns: Int, tiers: Int, stowed: List<Stowed>) {
   <Hull width={@width}/>
   <Guides columns={columns} tiers={tiers}/>
   for box in stowed key box.container.id {
+    if box.is_propped { <Props box={box} stowed={stowed}/> }
     <Crate class="stowed" data-id={box.container.id} container={box.container} spot={spot_of(box)}/>
+  }
+}
+
+// Timber under each end of a container that has lost its support, down to whatever is below.
+view Props(box: Stowed, stowed: List<Stowed>) {
+  for column in [box.column, box.last_column()] {
+    below = stowed.filter(it => it.tier < box.tier and it.fills(column, it.tier))
+    base = below.map(it => it.tier + 1).max() else 0
+    for tier in base..box.tier {
+      <path
+        class="prop"
+        d="M {width_of(column) + 14.0} {floor_of(tier) - 2.0} v -40 h 32 v 40 Z l 32 -40 m 0 40 l -32 -40"
+      />
+    }
   }
 }
 

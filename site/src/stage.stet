@@ -1,20 +1,40 @@
-// The picture of the game.
+// The picture of the game, from the back to the front. The ship stays put, and the world slides by.
+import ./cargo { Port }
 import ./game
 import ./gantry { Gantry }
 import ./harbors { Coast, Quay }
-import ./layout { quay_y, rail_y, width_of }
+import ./layout { mix, quay_y, rail_y, width_of }
 import ./loading_scene { FeeTags, LoadingCrane }
+import ./playback
 import ./ship { Ship }
+import ./voyage_scene { IdleCrane, Rack, WorkingCrane, Yard }
 import ./weather { Haze, Rain, Sky, Waves }
+
+const port_spacing = 3400.0
 
 live columns = game.charter.columns
 live tiers = game.charter.tiers
 live middle = width_of(@columns) / 2.0
+live distance = playback.position * port_spacing
+live aboard = playback.beat?.aboard else game.loading.hold.stowed
 
-// This much is always in view. The scenery runs on past it, to fill a window of any shape.
+// The berths on each side of the ship, which are the same one unless she's at sea. Home is 0.
+live astern = playback.position.floor().to_int_clamped()
+live ahead = playback.position.ceil().to_int_clamped()
+
+fn port_at(berth: Int) -> Port? { Port.all.get(berth - 1) }
+
+fn slide(berth: Int) -> Text {
+  "translate({(F64(berth) * port_spacing - @distance).round_to(1)} 0)"
+}
+
+// This much is always in view. The scenery runs on past it, to fill a window of any shape. The view
+// widens on the way to the first port, to take in the yard.
 fn view_box() -> Text {
-  top = rail_y(@tiers) - 48.0
-  "-76 {top} {width_of(@columns) + 152.0} {72.0 - top}"
+  widening = min(playback.position, 1.0)
+  top = rail_y(@tiers) - mix(48.0, 74.0, widening)
+  (left, right) = (mix(76.0, 140.0, widening), mix(76.0, 385.0, widening))
+  "{-left} {top} {left + width_of(@columns) + right} {72.0 - top}"
 }
 
 pub view Stage() {
@@ -25,19 +45,44 @@ pub view Stage() {
     aria-label="The ship"
     on.pointerdown={if event.button == 0 { game.drop() }}
   >
-    <Sky distance={0.0}/>
-    <g transform="translate({@middle} {quay_y})">
-      <Coast port={none} margin={@middle + 240.0}/><Quay/>
-    </g>
-    <Haze/>
-    <Gantry columns={@columns} tiers={@tiers}/>
-    <Waves row={0} y={-6.0} distance={0.0}/>
-    <Ship columns={@columns} tiers={@tiers} stowed={game.loading.hold.stowed}/>
+    <Sky distance={@distance}/>
+    <Shore/>
+    <Waves row={0} y={-6.0} distance={@distance}/>
+    <Ship columns={@columns} tiers={@tiers} stowed={@aboard}/>
     for row in 1..=3 {
-      <Waves row={row} y={F64(row) * 24.0 + 2.0} distance={0.0}/>
+      <Waves row={row} y={F64(row) * 24.0 + 2.0} distance={@distance}/>
     }
-    <FeeTags/>
-    <LoadingCrane/>
+    <Cranes/>
     if game.charter.sky == :gale { <Rain/> }
   </svg>
+}
+
+view Shore() {
+  for berth in @astern..=@ahead {
+    <g transform="{slide(berth)} translate({@middle} {quay_y})">
+      <Coast port={port_at(berth)} margin={@middle + 260.0}/>
+      <Quay/>
+    </g>
+  }
+  <Haze/>
+  for berth in @astern..=@ahead {
+    <g transform={slide(berth)}>
+      <Gantry columns={@columns} tiers={@tiers} port={port_at(berth)}/>
+      if berth > 0 { <Rack/> }
+    </g>
+  }
+  if playback.beat is some(beat) { <Yard beat={beat}/> }
+}
+
+view Cranes() {
+  match playback.beat?.act {
+    none => {
+      <FeeTags/>
+      <LoadingCrane/>
+    }
+    some(:move(move)) => <WorkingCrane berth={@astern} move={move}/>
+    else => for berth in @astern..=@ahead {
+      <g transform={slide(berth)}><IdleCrane berth={berth}/></g>
+    }
+  }
 }
