@@ -28,6 +28,9 @@ li:first-child { outline: 2px solid white; outline-offset: 1px; margin-right: 3p
 .length-3 { --length: 3; }
 .length-4 { --length: 4; }
 
+.playback { display: flex; align-items: center; gap: 8px; height: 34px; }
+.playback [aria-pressed="true"] { background: white; color: var(--ink); }
+
 .main { min-width: 210px; height: 60px; font-size: 1.2rem; font-weight: 800; touch-action: manipulation; }
 kbd { border: 1px solid; background: none; color: inherit; font-size: 0.7rem; opacity: 0.75; }
 @media (hover: none) { kbd { display: none; } }
@@ -36,5 +39,6 @@ kbd { border: 1px solid; background: none; color: inherit; font-size: 0.7rem; op
   footer { flex-direction: column; align-items: stretch; padding: 10px 12px 14px; }
   [role="status"] { min-height: 2.6em; font-size: 0.92rem; }
   .queue { --cell: 19px; }
+  .playback { height: 64px; }
   ol { flex-wrap: wrap; align-content: start; height: 64px; margin: 0; }
 }

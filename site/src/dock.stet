@@ -1,20 +1,43 @@
 // The bar under the picture, with the cargo that's still to come and the main button.
 import icons { Icon }
+import ./bill { dollars }
 import ./cargo { Container }
+import ./controls
 import ./game
+import ./playback
+import ./remarks
 
 pub view Dock() {
   <footer>
     <div class="news">
-      <p role="status">{game.remark}</p>
-      <Queue/>
+      <p role="status">{news()}</p>
+      if playback.has_sailed { <PlaybackButtons/> } else { <Queue/> }
     </div>
-    if game.loading.is_finished() {
-      <button class="primary main" on.click={game.set_sail()}>"Set sail"</button>
-    } else {
-      <DropButton/>
-    }
+    if controls.next_step == :drop { <DropButton/> } else { <StepButton/> }
   </footer>
+}
+
+fn news() -> Text {
+  beat = playback.beat else return game.remark
+  if playback.is_over {
+    return "The hold is empty, and the bill is {dollars(game.bill.total())}."
+  }
+
+  if beat.act == :sail { return "Sailing for {beat.port.title}…" }
+  remarks.on_call(game.calls[Int(beat.port)])
+}
+
+view PlaybackButtons() {
+  <div class="playback">
+    if not playback.is_over {
+      <button class="small" aria-pressed={playback.is_fast} on.click={playback.toggle_speed()}>
+        <Icon name={icons.fast_forward}/>"Faster"
+      </button>
+      <button class="small" on.click={playback.skip_to_end()}>
+        <Icon name={icons.skip_forward}/>"Skip to the bill"
+      </button>
+    }
+  </div>
 }
 
 view Queue() {
@@ -39,15 +62,23 @@ view Waiting(container: Container) {
   </li>
 }
 
-// A pointer acts as it goes down, since a click comes too late for a game of timing. That leaves
-// clicks that are made without one, as by Enter or a screen reader.
+// A pointer or Space acts as it goes down, since a click comes too late for a game of timing. That
+// leaves the clicks that are made by Enter or a screen reader.
 view DropButton() {
   <button
     id="main-button"
     class="primary main"
+    autofocus
     on.pointerdown={if event.button == 0 { game.drop() }}
+    on.keydown.space.prevent={if not event.repeat { game.drop() }}
     on.click={if event.click_count == 0 { game.drop() }}
   >
-    <Icon name={icons.arrow_down_to_line}/>"Drop"<kbd aria-hidden="true">"Space"</kbd>
+    {controls.next_step.label}<kbd aria-hidden="true">"Space"</kbd>
+  </button>
+}
+
+view StepButton() {
+  <button id="main-button" class="primary main" autofocus on.click={controls.take_step()}>
+    {controls.next_step.label}<kbd aria-hidden="true">"Space"</kbd>
   </button>
 }

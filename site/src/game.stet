@@ -1,9 +1,10 @@
 // The state of the ship that's being loaded, and the clock that drives the page.
 import ./bill { bill_for }
 import ./bosun
-import ./charters { Route }
+import ./charters { Charter, Route }
 import ./fall { Fall, retrieval_seconds }
 import ./layout { crane_x }
+import ./panels
 import ./playback
 import ./remarks
 import ./script { script_for }
@@ -32,6 +33,16 @@ pub live pose = @charter.motion().pose_at(@seconds, @charter.columns)
 // Where the container would come down now. It's none unless the crane is holding one.
 pub live preview = if @hook == :holding { @loading.preview(@pose) } else { none }
 
+pub fn start(take chosen: Charter) {
+  panels.close()
+  playback.stop()
+  @loading = chosen.start_loading()
+  @charter = chosen
+  @hook = :holding
+  @remark = remarks.opening
+  @seconds = 0.0
+}
+
 // The pose is the one that was last drawn, so a drop goes where the player saw that it would.
 pub fn drop() {
   landing = @preview else return
@@ -43,6 +54,8 @@ pub fn set_sail() {
 }
 
 task run_clock {
+  run while panels.current is none
+
   var last_frame = await Window.next_frame()
   loop {
     now = await Window.next_frame()

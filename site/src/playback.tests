@@ -1,5 +1,5 @@
 import test_tabs { BrowserTab, becomes_true, css, wait }
-import ./player { cell_of, costly_stow, drop_at, open_game }
+import ./player { cell_of, costly_stow, drop_at, fees, fees_by_port, open_game, status }
 
 with test_tabs
 
@@ -29,4 +29,44 @@ test "the ship ends her voyage empty, at the last port" {
   wait(45s)
   expect tab.texts(css(".sign")) == ["5 · Port Violet"]
   expect tab.count(css(".stowed, .parked, .carried, .prop")) == 0
+}
+
+test "the fees count up as each container is lifted, and each port's work is told" {
+  tab = sail_costly_stow()
+  expect status(tab) == "Sailing for Redcliff…" and fees(tab) == "$0"
+  expect becomes_true(10s, () => tab.count(css(".charge")) == 1)
+  expect status(tab) == "Redcliff: 2 to deliver, and 2 to lift aside for $200."
+  expect fees(tab) == "$100"
+
+  expect becomes_true(30s, () => status(tab) == "Greenholm: 2 to deliver, and nothing in the way.")
+  expect tab.texts(css("[aria-current] .name")) == ["Greenholm"]
+  expect fees_by_port(tab) == ["$200", "$100", "$0", "$0", "$0"] and fees(tab) == "$300"
+}
+
+test "Space pauses the voyage and resumes it" {
+  tab = sail_costly_stow()
+  tab.press("space")
+  wait(20s)
+  expect status(tab) == "Sailing for Redcliff…" and tab.is_visible("Resume")
+  tab.press("space")
+  wait(4s)
+  expect fees(tab) == "$100"
+}
+
+// The voyage has 5 passages of 2.8 s, 16 moves of 1.25 s and 5 departures of 1 s, which is 39 s.
+test "Faster plays it in under a third of the time" {
+  tab = sail_costly_stow()
+  tab.click("Faster")
+  wait(10s)
+  expect tab.is_visible("Pause")
+  wait(2s)
+  expect status(tab) == "The hold is empty, and the bill is $300."
+}
+
+test "skipping, even while paused, charges the same fees" {
+  tab = sail_costly_stow()
+  tab.click("Pause")
+  tab.click("Skip to the bill")
+  expect fees_by_port(tab) == ["$200", "$100", "$0", "$0", "$0"] and fees(tab) == "$300"
+  expect tab.count(css(".stowed")) == 0
 }

@@ -36,7 +36,7 @@ pub fn fees_by_port(tab: BrowserTab) -> List<Text> { tab.texts(css("header li sm
 
 // Waits until the marker's left end is at this column.
 pub fn aim_at(tab: BrowserTab, column: Int) {
-  expect becomes_true(60s, () => number(tab, css(".marker"), "x") == F64(column * 60))
+  expect becomes_true(60s, () => tab.count(css(".marker[x='{column * 60}']")) == 1)
 }
 
 // Drops a container at each of these columns in turn.
@@ -55,3 +55,10 @@ pub fn drop_at(tab: BrowserTab, columns: [Int]) {
 //     3 4 . 2-2 .
 //     5 4-4 1 3 .
 pub const costly_stow = [0, 1, 3, 1, 0, 4, 3, 3, 3, 0]
+
+// Loads the first route at these columns, and goes straight to its bill.
+pub fn finish(tab: BrowserTab, columns: [Int]) {
+  drop_at(tab, columns)
+  tab.click("Set sail")
+  tab.click("Skip to the bill")
+}

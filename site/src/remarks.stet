@@ -1,7 +1,7 @@
-// What the page says about each drop.
+// What the page says about each drop, and at each port.
 import ./bill { ashore_fee, bad_drop_fee, dollars, lift_fee }
 import ./loading { Landing, Loading }
-import ./voyage { calls_of, lifts_of }
+import ./voyage { Call, calls_of, lifts_of }
 
 pub const opening = "Low numbers leave first, so keep them on top."
 
@@ -30,4 +30,16 @@ fn on_landing(landing: Landing, after: Loading) -> Text {
       "That one will be in the way at {lifts.with_noun("port")}: {dollars(lifts * lift_fee)}."
     }
   }
+}
+
+pub fn on_call(call: Call) -> Text {
+  (deliveries, lifts) = (call.count(:delivered), call.count(:lifted))
+  if deliveries == 0 { return "{call.port.title}: nothing to deliver." }
+  in_the_way = if lifts == 0 {
+    "nothing in the way"
+  } else {
+    "{lifts} to lift aside for {dollars(lifts * lift_fee)}"
+  }
+
+  "{call.port.title}: {deliveries} to deliver, and {in_the_way}."
 }

@@ -8,7 +8,7 @@
 .window { fill: var(--window); }
 .funnel, .flag { fill: #e2553d; }
 .funnel-band { fill: #f8f1e1; }
-.mast { fill: none; stroke: #f4ead5; stroke-width: 4; stroke-linecap: round; }
+.mast { fill: none; stroke: #8794a8; stroke-width: 4; stroke-linecap: round; }
 
 .prop { fill: none; stroke: #cf9c5d; stroke-width: 4; stroke-linejoin: round; }
 .backdrop { fill: #12233c; opacity: 0.84; }

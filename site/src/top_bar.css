@@ -16,6 +16,7 @@ li {
   line-height: 1.25;
   white-space: nowrap;
 }
+li[aria-current] { background: #ffffff22; box-shadow: inset 0 0 0 2px var(--paint); }
 li b {
   grid-row: span 2;
   display: grid;

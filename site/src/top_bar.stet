@@ -1,25 +1,41 @@
 // The bar over the picture, with the ports in order and the fees.
-import ./bill { dollars, lift_fee }
+import ./bill { Bill, dollars, lift_fee }
 import ./cargo { Port }
 import ./game
+import ./playback
+
+// While she's loading, these are the lifts to expect. Once she has sailed, they're those made so
+// far.
+fn lifts_at(port: Port) -> Int {
+  if playback.has_sailed { playback.lifts_at(port) } else { game.calls[Int(port)].count(:lifted) }
+}
 
 pub view TopBar() {
+  live fees = Bill { ..game.bill, lifts: Port.all.sum(port => lifts_at(port)) }.total()
+
   <header>
     <hgroup><h1>"First Port on Top"</h1><p>{game.charter.title}</p></hgroup>
     <ol aria-label="Ports of call">
-      for call in game.calls key call.port { <Stop port={call.port} lifts={call.count(:lifted)}/> }
+      for port in Port.all { <Stop port={port}/> }
     </ol>
     <dl>
-      <div><dt>"Fees due"</dt><dd class="fees">{dollars(game.bill.total())}</dd></div>
+      <div>
+        <dt>
+          if playback.has_sailed { "Fees paid" } else { "Fees due" }
+        </dt>
+        <dd class="fees">{dollars(@fees)}</dd>
+      </div>
       <div><dt>"Par"</dt><dd class="par">{dollars(game.par)}</dd></div>
     </dl>
   </header>
 }
 
-view Stop(port: Port, lifts: Int) {
-  <li class="port-{port.name}">
+view Stop(port: Port) {
+  live lifts = lifts_at(port)
+
+  <li class="port-{port.name}" aria-current={if playback.beat?.port == some(port) { "step" }}>
     <b>"{port.number()}"</b>
     <span class="name">{port.title}</span>
-    <small class.charged={lifts > 0}>{dollars(lifts * lift_fee)}</small>
+    <small class.charged={@lifts > 0}>{dollars(@lifts * lift_fee)}</small>
   </li>
 }

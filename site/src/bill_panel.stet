@@ -1,0 +1,71 @@
+// The bill, which is shown when the voyage ends.
+import fields
+import icons { Icon }
+import extra/data_table
+import widgets/dialog
+import widgets/toasts
+import ./bill { Bill, ashore_fee, bad_drop_fee, dollars, lift_fee }
+import ./game
+import ./panels
+import ./rating { postcard, stars_for, verdict }
+import ./stars { StarRow }
+import ./voyage { Call }
+
+data Line { item: Text, count: Int, fee: Text }
+Line is fields.Fields
+
+fn lines_of(calls: [Call], bill: Bill) -> List<Line> {
+  var lines = calls.map(call => line("Lifts at {call.port.title}", call.count(:lifted), lift_fee))
+  if bill.bad_drops > 0 { lines.push(line("Bad drops", bill.bad_drops, bad_drop_fee)) }
+  if bill.left_ashore > 0 {
+    lines.push(line("Left ashore", bill.left_ashore, ashore_fee))
+  }
+
+  lines
+}
+
+fn line(item: Str, count: Int, fee_each: Int) -> Line {
+  Line { item, count, fee: dollars(count * fee_each) }
+}
+
+pub view BillPanel() {
+  live total = game.bill.total()
+
+  <dialog.Dialog aria-label="The bill" class="bill" on.close={panels.close()}>
+    <hgroup>
+      <StarRow class="stars" count={stars_for(@total, game.par)}/>
+      <h2>{verdict(@total, game.par)}</h2>
+      <p>"{game.charter.title}, par {dollars(game.par)}"</p>
+    </hgroup>
+    <Lines/>
+    <p class="total"><span>"Total"</span> <span>{dollars(@total)}</span></p>
+    <div class="choices">
+      <button on.click={game.start(game.charter)}>
+        <Icon name={icons.rotate_ccw}/>"Try again"
+      </button>
+      <button on.click={copy_result()}><Icon name={icons.copy_icon}/>"Copy result"</button>
+    </div>
+  </dialog.Dialog>
+}
+
+view Lines() {
+  live columns = [
+    data_table.column("item", "Item", sortable: false),
+    data_table.column("count", "Count", sortable: false, numeric: true),
+    data_table.column("fee", "Fee", sortable: false, numeric: true),
+  ]
+  live table = data_table.table(lines_of(game.calls, game.bill), it => it.item, @columns)
+
+  <data_table.Table table={@table} label="Fees" cards={false}/>
+}
+
+action copy_result() {
+  skip if running
+
+  text = postcard(game.charter.title, game.loading.hold, game.bill.total(), game.par)
+  if await Clipboard.write(text) {
+    toasts.show("Copied, with a picture of your hold.", kind: :success)
+  } else {
+    toasts.show("This browser wouldn't copy it.", kind: :error)
+  }
+}

@@ -1,0 +1,62 @@
+import test_tabs { css, role, wait }
+import ./player { costly_stow, fees, finish, open_game }
+
+with test_tabs
+
+test "the bill lists each port's lifts, and rates the total against par" {
+  tab = open_game()
+  finish(tab, costly_stow)
+  expect tab.texts(css("tbody tr")) == [
+    "Lifts at Redcliff 2 $200",
+    "Lifts at Goldsand 1 $100",
+    "Lifts at Greenholm 0 $0",
+    "Lifts at Bluehaven 0 $0",
+    "Lifts at Port Violet 0 $0",
+  ]
+  expect tab.texts(css(".total span")) == ["Total", "$300"]
+  expect tab.is_visible("$300 over par") and tab.name_of(css("dialog .stars")) == "2 of 3 stars"
+}
+
+test "the bill lists bad drops and cargo that was left ashore" {
+  tab = open_game()
+
+  // The second drop is a bad one, two containers find no place, and a 5 goes on a 4.
+  finish(tab, [3, 3, 1, 3, 5, 5, 1, 2, 1])
+  expect tab.texts(css("tbody tr"))[3..] == [
+    "Lifts at Bluehaven 1 $100",
+    "Lifts at Port Violet 0 $0",
+    "Bad drops 1 $50",
+    "Left ashore 2 $800",
+  ]
+  expect tab.texts(css(".total span")) == ["Total", "$950"] and fees(tab) == "$950"
+  expect tab.name_of(css("dialog .stars")) == "1 of 3 stars"
+}
+
+test "the copied result has the bill and a picture of the hold" {
+  tab = open_game()
+  finish(tab, costly_stow)
+  tab.click("Copy result")
+  expect tab.copied() == """
+    First Port on Top: Maiden Voyage
+    ★★ $300 in fees, par $0
+    ⬛⬛⬛🟪⬛⬛
+    🟨🟨⬛🟥🟥⬛
+    🟩🟦⬛🟨🟨⬛
+    🟪🟦🟦🟥🟩⬛
+    """
+}
+
+test "the bill can be closed and opened again, and trying again starts afresh" {
+  tab = open_game()
+  finish(tab, costly_stow)
+  tab.press("escape")
+  wait(1s)
+  expect tab.count(role(:dialog)) == 0
+  tab.click("See the bill")
+  tab.click("Try again")
+  expect fees(tab) == "$0" and tab.count(css(".stowed")) == 0
+
+  tab.press("space")
+  wait(1s)
+  expect tab.texts(css(".stowed")) == ["5"]
+}

@@ -1,0 +1,39 @@
+// What the main button does at each point in a game. Space does the same.
+import ./game
+import ./panels
+import ./playback
+
+pub table Step | label: Str {
+  drop         | "Drop"
+  set_sail     | "Set sail"
+  pause        | "Pause"
+  resume       | "Resume"
+  see_bill     | "See the bill"
+}
+
+pub live next_step: Step = if not game.loading.is_finished() {
+  :drop
+} else if not playback.has_sailed {
+  :set_sail
+} else if playback.is_over {
+  :see_bill
+} else if playback.is_paused {
+  :resume
+} else {
+  :pause
+}
+
+pub fn take_step() {
+  match @next_step {
+    :drop => game.drop()
+    :set_sail => game.set_sail()
+    :pause | :resume => playback.toggle_pause()
+    :see_bill => panels.open(:bill)
+  }
+}
+
+task present_the_bill {
+  run while playback.is_over
+
+  panels.open(:bill)
+}

@@ -1,0 +1,9 @@
+import icons { Icon }
+
+pub view StarRow(count: Int, ...span) {
+  <span role="img" aria-label="{count} of 3 stars" ...>
+    for star in 1..=3 {
+      <Icon name={icons.star} class={if star <= count { "won" } else { "missed" }}/>
+    }
+  </span>
+}
