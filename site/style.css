@@ -10,6 +10,14 @@
   --background: #14213a;
   --card: #1b2b49;
   --popover: #1b2b49;
+  --secondary: #2b3f66;
+  --accent: #2b3f66;
+  --muted: #2b3f66;
+  --border: #33476e;
+  --muted-foreground: #a9b8d0;
+  --steel: #d8674a;
+  --cable: #14213a;
+  --window: #7fc4e0;
   --radius: 10px;
   --font-sans: ui-rounded, "Avenir Next", "Segoe UI", system-ui, sans-serif;
   --font-heading: var(--font-sans);
@@ -20,5 +28,27 @@
 .port-greenholm { --paint: #45bd78; --paint-dark: #1b6f41; }
 .port-bluehaven { --paint: #449ff0; --paint-dark: #1b5799; }
 .port-violet { --paint: #a97bea; --paint-dark: #603aa3; }
+
+.sky-morning {
+  --zenith: #74b9e8; --skyline: #fde9cf; --sea: #2f8fb3; --haze: #fff1dc30;
+  --sun: #fff6d0; --sun-at: -300px -330px; --cloud: #ffffffd0;
+}
+.sky-noon {
+  --zenith: #3f9be0; --skyline: #cdeefb; --sea: #1785b8; --haze: #e5f6ff20;
+  --sun: #fffbe6; --sun-at: -300px -420px; --cloud: #ffffffe0;
+}
+.sky-sunset {
+  --zenith: #54478f; --skyline: #ffb273; --sea: #46598f; --haze: #7a2f5a40;
+  --sun: #ffe3a1; --sun-at: 690px -235px; --cloud: #ffb8a8a0; --window: #ffdf8e; --steel: #7c3541;
+}
+.sky-night {
+  --zenith: #0d1738; --skyline: #46609f; --sea: #172f5e; --haze: #0a123488; --stars: 1;
+  --sun: #ffffff; --sun-at: -310px -440px; --cloud: #8fa3d630; --window: #ffe27a; --steel: #96524e;
+  --cable: #aebbd6;
+}
+.sky-gale {
+  --zenith: #3c4a5e; --skyline: #a5b4bb; --sea: #2c5866; --haze: #26364866;
+  --sun: transparent; --sun-at: 0 0; --cloud: #28344599; --window: #ffdf8e; --steel: #b55a45;
+}
 
 .game { display: grid; grid-template: auto minmax(0, 1fr) auto / minmax(0, 1fr); height: 100dvh; background: var(--ink); }

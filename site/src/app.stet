@@ -6,13 +6,18 @@ import ./dock { Dock }
 import ./panels
 import ./stage { Stage }
 import ./top_bar { TopBar }
+import ./voyages_panel { VoyagesPanel }
 
 view Page() {
   <main class="game dark" on.keydown.space.prevent={if not event.repeat { controls.take_step() }}>
     <TopBar/>
     <Stage/>
     <Dock/>
-    if panels.current == some(:bill) { <BillPanel/> }
+    match panels.current {
+      some(:bill) => <BillPanel/>
+      some(:voyages) => <VoyagesPanel/>
+      none => {}
+    }
     <toasts.ToastList/>
   </main>
 }

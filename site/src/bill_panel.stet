@@ -5,6 +5,7 @@ import extra/data_table
 import widgets/dialog
 import widgets/toasts
 import ./bill { Bill, ashore_fee, bad_drop_fee, dollars, lift_fee }
+import ./controls
 import ./game
 import ./panels
 import ./rating { postcard, stars_for, verdict }
@@ -40,7 +41,16 @@ pub view BillPanel() {
     <Lines/>
     <p class="total"><span>"Total"</span> <span>{dollars(@total)}</span></p>
     <div class="choices">
-      <button on.click={game.start(game.charter)}>
+      if game.charter.next_route() is some(route) {
+        <button class="primary" autofocus on.click={controls.begin(route.charter())}>
+          "Next: {route.title}"
+        </button>
+      } else {
+        <button class="primary" autofocus on.click={panels.open(:voyages)}>
+          "Choose a voyage"
+        </button>
+      }
+      <button on.click={controls.begin(game.charter)}>
         <Icon name={icons.rotate_ccw}/>"Try again"
       </button>
       <button on.click={copy_result()}><Icon name={icons.copy_icon}/>"Copy result"</button>

@@ -69,6 +69,11 @@ pub fn Route.charter(self) -> Charter {
   }
 }
 
+// The route that comes after this voyage. It's none after the last, or if this isn't a route.
+pub fn Charter.next_route(self) -> Route? {
+  Route.all.get(Int(try Route.from_name(try @record_key)) + 1)
+}
+
 pub fn surprise(seed: Int) -> Charter {
   skies = [Sky.noon, Sky.sunset, Sky.night]
   Charter {

@@ -1,4 +1,5 @@
 // What the main button does at each point in a game. Space does the same.
+import ./charters { Charter }
 import ./game
 import ./panels
 import ./playback
@@ -36,4 +37,13 @@ task present_the_bill {
   run while playback.is_over
 
   panels.open(:bill)
+}
+
+// A dialog gives the focus back to whatever opened it, so this waits for that before it moves it.
+pub action begin(charter: Charter) {
+  restart if running
+
+  game.start(charter)
+  await next_draw()
+  Window.focus("main-button")
 }

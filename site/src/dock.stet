@@ -28,7 +28,7 @@ fn news() -> Text {
 }
 
 view PlaybackButtons() {
-  <div class="playback">
+  <div class="playback" on.mousedown.prevent={}>
     if not playback.is_over {
       <button class="small" aria-pressed={playback.is_fast} on.click={playback.toggle_speed()}>
         <Icon name={icons.fast_forward}/>"Faster"

@@ -4,16 +4,19 @@ import ./bosun
 import ./charters { Charter, Route }
 import ./fall { Fall, retrieval_seconds }
 import ./layout { crane_x }
+import ./logbook { Best }
 import ./panels
 import ./playback
+import ./rating { stars_for }
 import ./remarks
+import ./saved
 import ./script { script_for }
 import ./voyage { calls_of }
 
 // What the crane is doing. `since` is a time on its own clock.
 pub type Hook = holding | dropping(fall: Fall, since: F64) | retrieving(fall: Fall, since: F64)
 
-pub var charter = Route.maiden.charter()
+pub var charter = (saved.logbook.first_unsailed() else Route.maiden).charter()
 pub var loading = @charter.start_loading()
 pub var hook = Hook.holding
 pub var remark: Text = remarks.opening
@@ -81,4 +84,9 @@ fn land(take fall: Fall) {
   _ = @loading.release(fall.pose)
   @remark = remarks.on_drop(fall.landing, before, @loading)
   @hook = if fall.landing.fit == :firm { :holding } else { :retrieving(fall, @seconds) }
+
+  // The bill is settled by the last drop, so it's kept even if the voyage is never watched.
+  if @loading.is_finished() and @charter.record_key is some(key) {
+    saved.record(key, Best { total: @bill.total(), stars: stars_for(@bill.total(), @par) })
+  }
 }

@@ -1,7 +1,16 @@
 // Which dialog is open. The game's clock stops while one is.
-pub type Panel = bill
+import icons { Icon }
+
+pub type Panel = bill | voyages
 
 pub var current: Panel? = none
 
 pub fn open(panel: Panel) { @current = panel }
 pub fn close() { @current = none }
+
+pub view PanelTitle(children: view()) {
+  <header>
+    <h2>children()</h2>
+    <button class="ghost icon" aria-label="Close" on.click={close()}><Icon name={icons.x}/></button>
+  </header>
+}

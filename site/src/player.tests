@@ -62,3 +62,11 @@ pub fn finish(tab: BrowserTab, columns: [Int]) {
   tab.click("Set sail")
   tab.click("Skip to the bill")
 }
+
+// A stow of the first route that costs nothing.
+//
+//     . . 1-1 . .
+//     . . 2-2 . .
+//     1 . 3 3 2-2
+//     5 . 4-4 4 5
+pub const clean_stow = [0, 2, 0, 4, 2, 3, 2, 2, 5, 4]

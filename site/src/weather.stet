@@ -1,5 +1,5 @@
 // The sky and the sea. They reach far past the picture's edges, and take their colors from
-// stage.css.
+// style.css.
 import random
 
 const reach = 4000.0
