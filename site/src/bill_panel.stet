@@ -1,6 +1,5 @@
 // The bill, which is shown when the voyage ends.
 import fields
-import icons { Icon }
 import extra/data_table
 import widgets/dialog
 import widgets/toasts
@@ -34,28 +33,35 @@ pub view BillPanel() {
 
   <dialog.Dialog aria-label="The bill" class="bill" on.close={panels.close()}>
     <hgroup>
-      <StarRow class="stars" count={stars_for(@total, game.par)}/>
-      <h2>{verdict(@total, game.par)}</h2>
+      if game.is_bosuns {
+        <h2>"The bosun's bill"</h2>
+      } else {
+        <StarRow class="stars" count={stars_for(@total, game.par)}/>
+        <h2>{verdict(@total, game.par)}</h2>
+      }
       <p>"{game.charter.title}, par {dollars(game.par)}"</p>
     </hgroup>
     <Lines/>
     <p class="total"><span>"Total"</span> <span>{dollars(@total)}</span></p>
-    <div class="choices">
-      if game.charter.next_route() is some(route) {
-        <button class="primary" autofocus on.click={controls.begin(route.charter())}>
-          "Next: {route.title}"
-        </button>
-      } else {
-        <button class="primary" autofocus on.click={panels.open(:voyages)}>
-          "Choose a voyage"
-        </button>
-      }
-      <button on.click={controls.begin(game.charter)}>
-        <Icon name={icons.rotate_ccw}/>"Try again"
-      </button>
-      <button on.click={copy_result()}><Icon name={icons.copy_icon}/>"Copy result"</button>
-    </div>
+    <Choices/>
   </dialog.Dialog>
+}
+
+view Choices() {
+  <div class="choices">
+    if game.charter.next_route() is some(route) {
+      <button class="primary" autofocus on.click={controls.begin(route.charter())}>
+        "Next: {route.title}"
+      </button>
+    } else {
+      <button class="primary" autofocus on.click={panels.open(:voyages)}>"Choose a voyage"</button>
+    }
+    <button on.click={controls.begin(game.charter)}>"Try again"</button>
+    if not game.is_bosuns {
+      <button on.click={game.show_bosuns_stow()}>"Bosun's stow"</button>
+      <button on.click={copy_result()}>"Copy result"</button>
+    }
+  </div>
 }
 
 view Lines() {

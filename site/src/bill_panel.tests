@@ -1,5 +1,5 @@
 import test_tabs { css, role, wait }
-import ./player { costly_stow, fees, finish, open_game }
+import ./player { costly_stow, fees, finish, open_game, status }
 
 with test_tabs
 
@@ -59,4 +59,19 @@ test "the bill can be closed and opened again, and trying again starts afresh" {
   tab.press("space")
   wait(1s)
   expect tab.texts(css(".stowed")) == ["5"]
+}
+
+test "the bosun's stow can be seen and sailed, and earns no record" {
+  tab = open_game()
+  finish(tab, costly_stow)
+  tab.click("Bosun's stow")
+  expect status(tab) == "This is how the bosun would stow her."
+  expect tab.count(css(".stowed")) == 10 and fees(tab) == "$0"
+
+  tab.press("space")
+  tab.click("Skip to the bill")
+  expect tab.is_visible("The bosun's bill") and tab.count(css("dialog .stars")) == 0
+  tab.click("Try again")
+  tab.click("Voyages")
+  expect tab.texts(css(".record"))[0] == "Best $300"
 }

@@ -18,6 +18,10 @@ pub type Hook = holding | dropping(fall: Fall, since: F64) | retrieving(fall: Fa
 
 pub var charter = (saved.logbook.first_unsailed() else Route.maiden).charter()
 pub var loading = @charter.start_loading()
+
+// This is true while the hold shows the bosun's stow, which earns the player nothing.
+pub var is_bosuns = false
+
 pub var hook = Hook.holding
 pub var remark: Text = remarks.opening
 
@@ -41,9 +45,17 @@ pub fn start(take chosen: Charter) {
   playback.stop()
   @loading = chosen.start_loading()
   @charter = chosen
+  @is_bosuns = false
   @hook = :holding
   @remark = remarks.opening
   @seconds = 0.0
+}
+
+pub fn show_bosuns_stow() {
+  start(@charter)
+  @loading = @bosuns_stow
+  @is_bosuns = true
+  @remark = "This is how the bosun would stow her."
 }
 
 // The pose is the one that was last drawn, so a drop goes where the player saw that it would.
