@@ -1,23 +1,35 @@
 // First Port on Top: load a ship from a swaying crane, and then watch her deliver.
+import widgets/shortcuts
 import widgets/toasts
+import widgets/tooltips
 import ./bill_panel { BillPanel }
 import ./controls
 import ./dock { Dock }
+import ./help_panel { HelpPanel }
 import ./panels
 import ./stage { Stage }
+import ./toolbar { carry_out, commands }
 import ./top_bar { TopBar }
 import ./voyages_panel { VoyagesPanel }
 
 view Page() {
-  <main class="game dark" on.keydown.space.prevent={if not event.repeat { controls.take_step() }}>
+  var keys = shortcuts.Listener()
+
+  <main
+    class="game dark"
+    on.keydown={if @keys.press(event, commands) is some(order) { carry_out(order) }}
+    on.keydown.space.prevent={if not event.repeat { controls.take_step() }}
+  >
     <TopBar/>
     <Stage/>
     <Dock/>
     match panels.current {
       some(:bill) => <BillPanel/>
       some(:voyages) => <VoyagesPanel/>
+      some(:help) => <HelpPanel/>
       none => {}
     }
     <toasts.ToastList/>
+    <tooltips.Tooltips/>
   </main>
 }

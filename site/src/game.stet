@@ -83,7 +83,9 @@ task run_clock {
 }
 
 fn run_crane(elapsed: F64) {
-  @seconds += elapsed
+  // A slow crane gives more time to aim, but there's no reason to wait longer for a fall.
+  is_slow = saved.settings.has_slow_crane and @hook == :holding
+  @seconds += if is_slow { elapsed / 2.0 } else { elapsed }
   match @hook {
     :dropping(fall, since) if @seconds - since >= fall.seconds() => land(fall)
     :retrieving(_, since) if @seconds - since >= retrieval_seconds => @hook = :holding

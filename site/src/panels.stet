@@ -1,7 +1,7 @@
 // Which dialog is open. The game's clock stops while one is.
 import icons { Icon }
 
-pub type Panel = bill | voyages
+pub type Panel = bill | voyages | help
 
 pub var current: Panel? = none
 

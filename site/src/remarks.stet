@@ -3,7 +3,7 @@ import ./bill { ashore_fee, bad_drop_fee, dollars, lift_fee }
 import ./loading { Landing, Loading }
 import ./voyage { Call, calls_of, lifts_of }
 
-pub const opening = "Low numbers leave first, so keep them on top."
+pub const opening = "Tap or press Space to drop. Low numbers leave first, so keep them on top."
 
 // `before` and `after` are the loading on each side of this drop.
 pub fn on_drop(landing: Landing, before: Loading, after: Loading) -> Text {

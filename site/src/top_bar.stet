@@ -2,8 +2,8 @@
 import ./bill { Bill, dollars, lift_fee }
 import ./cargo { Port }
 import ./game
-import ./panels
 import ./playback
+import ./toolbar { Toolbar }
 
 // While she's loading, these are the lifts to expect. Once she has sailed, they're those made so
 // far.
@@ -28,8 +28,7 @@ pub view TopBar() {
       </div>
       <div><dt>"Par"</dt><dd class="par">{dollars(game.par)}</dd></div>
     </dl>
-    // A mouse leaves the focus where it is, so that Space goes on dropping.
-    <div on.mousedown.prevent={}><button on.click={panels.open(:voyages)}>"Voyages"</button></div>
+    <Toolbar/>
   </header>
 }
 

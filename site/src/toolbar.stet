@@ -1,0 +1,46 @@
+// The buttons at the end of the top bar, and the keys that do the same.
+import icons { Icon }
+import widgets/shortcuts { Command }
+import ./controls
+import ./game
+import ./panels
+
+pub type Order = voyages | start_over | help
+
+pub const commands: List<Command<Order>> = [
+  Command { id: :voyages, label: "Voyages", keys: "v" },
+  Command { id: :start_over, label: "Start over", keys: "r" },
+  Command { id: :help, label: "How to play", keys: "?" },
+]
+
+pub fn carry_out(order: Order) {
+  match order {
+    :voyages => panels.open(:voyages)
+    :start_over => controls.begin(game.charter)
+    :help => panels.open(:help)
+  }
+}
+
+table icon_for(order: Order) -> icons.Drawing {
+  :voyages    => icons.map
+  :start_over => icons.rotate_ccw
+  :help       => icons.circle_question_mark
+}
+
+// A mouse leaves the focus where it is, so that Space goes on dropping.
+pub view Toolbar() {
+  <div class="toolbar" on.mousedown.prevent={}>
+    for command in commands key command.id {
+      <button
+        class={if command.id == :voyages { "labeled" } else { "ghost icon" }}
+        aria-label={command.label}
+        data-tip={command.label}
+        data-tip-keys={command.keys.upper_ascii()}
+        on.click={carry_out(command.id)}
+      >
+        <Icon name={icon_for(command.id)}/>
+        if command.id == :voyages { <span>{command.label}</span> }
+      </button>
+    }
+  </div>
+}

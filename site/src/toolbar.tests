@@ -1,0 +1,47 @@
+import test_tabs { css, open_tab, role, wait }
+import ./player { costly_stow, drop_at, fees, open_game, position }
+
+with test_tabs
+
+test "starting over clears the hold and the fees, even halfway through a bad drop" {
+  tab = open_game()
+  drop_at(tab, [2, 2])
+  tab.click("Start over")
+  wait(3s)
+  expect tab.count(css(".stowed")) == 0 and fees(tab) == "$0"
+  expect tab.texts(css(".carried")) == ["5"] and tab.count(css(".marker")) == 1
+}
+
+test "R in the middle of a voyage goes back to the quay, and no bill follows" {
+  tab = open_game()
+  drop_at(tab, costly_stow)
+  tab.press("space")
+  wait(5s)
+  tab.press("r")
+  wait(40s)
+  expect tab.count(role(:dialog)) == 0 and tab.count(css(".parked, .sign")) == 0
+  expect tab.is_visible("Fees due") and tab.is_focused("Drop")
+}
+
+test "the keys open the dialogs, and nothing is dropped while one is open" {
+  tab = open_game()
+  tab.press("v")
+  expect tab.is_visible(role(:dialog, "Voyages"))
+  tab.press("escape")
+  tab.press("?")
+  expect tab.is_visible(role(:dialog, "How to play"))
+  tab.press("space")
+  wait(2s)
+  expect tab.count(css(".stowed")) == 0
+}
+
+test "the slow crane takes twice as long, and is remembered" {
+  tab = open_tab("/")
+  tab.click("How to play")
+  tab.click("Run the crane at half speed")
+  tab.reload()
+
+  // At full speed, the trolley is here after 0.7 seconds.
+  wait(1400ms)
+  expect position(tab, css(".trolley")).0.is_near(240.0, 5.0)
+}
