@@ -1,9 +1,10 @@
 // The marker that shows where the container would land if it were let go now, and at what cost.
-import ./bill { dollars, lift_fee }
+import ./bill { dollars }
 import ./containers { Paintwork }
 import ./fall { Fall }
+import ./forecast { Forecast, forecast }
 import ./game
-import ./hold { Stowed, has_footing }
+import ./hold { Fit, Stowed, has_footing }
 import ./layout { cell_height, cell_width, floor_of, spot_of, width_of }
 import ./loading { Landing }
 import ./voyage { trapped_by }
@@ -11,10 +12,10 @@ import ./voyage { trapped_by }
 pub view Marker(landing: Landing) {
   live box = landing.box
   live trapped = if landing.fit == :firm { trapped_by(@box, game.loading.hold) } else { [] }
-  live fee = lift_fee * Set.of(@trapped.map(it => it.container.port)).size
-  live tone: Literal = if landing.fit != :firm {
+  live outcome = forecast(game.loading, @box)
+  live tone: Literal = if landing.fit != :firm or @outcome.stranded > 0 {
     "bad"
-  } else if @fee > 0 {
+  } else if @outcome.cost > 0 {
     "costly"
   } else {
     "free"
@@ -31,12 +32,18 @@ pub view Marker(landing: Landing) {
     </g>
     <Outline box={@box} class="marker"/>
     if landing.fit == :unsupported { <LooseEnds box={@box}/> }
-    match landing.fit {
-      :firm => if @fee > 0 { <Label box={@box} words="+{dollars(@fee)}"/> }
-      :unsupported => <Label box={@box} words="No support"/>
-      :too_high => <Label box={@box} words="Too high"/>
-    }
+    if warning(landing.fit, @outcome) is some(words) { <Label box={@box} words={words}/> }
   </g>
+}
+
+fn warning(fit: Fit, outcome: Forecast) -> Text? {
+  match fit {
+    :unsupported => "No support"
+    :too_high => "Too high"
+    :firm if outcome.stranded > 0 => "Strands {outcome.stranded}: +{dollars(outcome.cost)}"
+    :firm if outcome.cost > 0 => "+{dollars(outcome.cost)}"
+    :firm => none
+  }
 }
 
 fn flight_path(fall: Fall) -> Text {

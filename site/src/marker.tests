@@ -46,3 +46,19 @@ test "the marker warns of a stack that's full" {
   aim_at(tab, 0)
   expect tab.texts(css(".label")) == ["Too high"]
 }
+
+test "the marker warns of a drop that would leave the next containers with no place" {
+  tab = open_game()
+  drop_at(tab, [3, 1, 3, 5, 5])
+  aim_at(tab, 1)
+  expect tab.texts(css(".label")) == ["Strands 2: +$800"]
+}
+
+test "a drop on long containers traps deliveries in other columns too" {
+  tab = open_game()
+  drop_at(tab, [0, 1, 3, 1, 0, 4, 3, 3])
+  aim_at(tab, 4)
+
+  // The 5 would be lifted for the 1s, the 2 and the 3. One of the 1s is in another column.
+  expect tab.texts(css(".label")) == ["+$300"] and tab.count(css(".trapped")) == 4
+}
