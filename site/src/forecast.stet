@@ -13,5 +13,8 @@ pub fn forecast(loading: Loading, box: Stowed) -> Forecast {
   trolley = middle_of(box.column, box.container.length)
   _ = trial.release(Pose { trolley, swing: 0, velocity: 0 })
   (before, after) = (bill_for(loading), bill_for(trial))
-  Forecast { cost: after.total() - before.total(), stranded: after.left_ashore - before.left_ashore }
+  Forecast {
+    cost: after.total() - before.total(),
+    stranded: after.left_ashore - before.left_ashore,
+  }
 }

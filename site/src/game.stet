@@ -11,6 +11,7 @@ import ./rating { stars_for }
 import ./remarks
 import ./saved
 import ./script { script_for }
+import ./sound
 import ./voyage { calls_of }
 
 // What the crane is doing. `since` is a time on its own clock.
@@ -62,10 +63,13 @@ pub fn show_bosuns_stow() {
 pub fn drop() {
   landing = @preview else return
   @hook = :dropping(Fall { pose: @pose, landing, tiers: @charter.tiers }, @seconds)
+  sound.play(:release)
 }
 
 pub fn set_sail() {
-  if @loading.is_finished() { playback.start(script_for(@calls), crane_x(@pose.trolley)) }
+  if not @loading.is_finished() { return }
+  playback.start(script_for(@calls), crane_x(@pose.trolley))
+  sound.play(:horn)
 }
 
 task run_clock {
@@ -97,10 +101,18 @@ fn land(take fall: Fall) {
   before = copy @loading
   _ = @loading.release(fall.pose)
   @remark = remarks.on_drop(fall.landing, before, @loading)
-  @hook = if fall.landing.fit == :firm { :holding } else { :retrieving(fall, @seconds) }
-
-  // The bill is settled by the last drop, so it's kept even if the voyage is never watched.
-  if @loading.is_finished() and @charter.record_key is some(key) {
-    saved.record(key, Best { total: @bill.total(), stars: stars_for(@bill.total(), @par) })
+  if fall.landing.fit != :firm {
+    @hook = :retrieving(fall, @seconds)
+    return sound.play(:bad_drop)
   }
+
+  @hook = :holding
+  sound.play(if @bill == bill_for(before) { :clean_stow } else { :costly_stow })
+  if @loading.is_finished() { keep_record() }
+}
+
+// The bill is settled by the last drop, so it's kept even if the voyage is never watched.
+fn keep_record() {
+  key = @charter.record_key else return
+  saved.record(key, Best { total: @bill.total(), stars: stars_for(@bill.total(), @par) })
 }

@@ -2,6 +2,7 @@
 import ./cargo { Container, Port }
 import ./layout { eased }
 import ./script { Beat, seconds_for }
+import ./sound
 
 const fast_rate = 3.5
 
@@ -77,4 +78,6 @@ pub fn advance(elapsed: F64) {
   if @at == @beats.size - 1 { return skip_to_end() }
   @seconds_into_beat -= length
   @at += 1
+  if @just_delivered is not none { sound.play(:delivery) }
+  if @beat?.act is some(:move(move)) and move.job == :lift_aside { sound.play(:charge) }
 }

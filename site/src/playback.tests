@@ -70,3 +70,14 @@ test "skipping, even while paused, charges the same fees" {
   expect fees_by_port(tab) == ["$200", "$100", "$0", "$0", "$0"] and fees(tab) == "$300"
   expect tab.count(css(".stowed")) == 0
 }
+
+test "a whole game plays through with the sound on" {
+  set_time_limit(120s)
+  tab = open_game()
+  tab.click("Mute")
+  drop_at(tab, [0, 0] + costly_stow[1..])
+  tab.click("Set sail")
+  tab.click("Faster")
+  wait(13s)
+  expect tab.is_visible("$350 over par")
+}

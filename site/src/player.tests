@@ -22,10 +22,12 @@ pub fn number(tab: BrowserTab, target: Str, attribute: Str) -> F64 {
   tab.attribute(target, attribute)?.to_float() else panic("that attribute isn't a number")
 }
 
-// Opens the game at ten frames a second, which is enough to aim and much quicker to test.
+// Opens the game at ten frames a second, which is enough to aim and much quicker to test. It's
+// muted, since sound would move the test to Chromium.
 pub fn open_game() -> BrowserTab {
   tab = open_blank_tab()
   tab.set_frame_rate(10)
+  tab.store(:local, "settings", `{"is_muted":true}`)
   tab.visit("/")
   tab
 }

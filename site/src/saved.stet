@@ -3,7 +3,7 @@ import json { Json }
 import storage
 import ./logbook { Best, Logbook }
 
-pub data Settings { has_slow_crane: Bool = false }
+pub data Settings { has_slow_crane: Bool = false, is_muted: Bool = false }
 Settings is Json
 
 live settings_slot = storage.slot("settings", Settings {})
@@ -14,3 +14,4 @@ pub live logbook = @logbook_slot.value
 
 pub fn record(key: Str, entry: Best) { @logbook_slot.change(it => it.enter(key, entry)) }
 pub fn set_slow_crane(is_slow: Bool) { @settings_slot.change(it => it.has_slow_crane = is_slow) }
+pub fn set_muted(is_muted: Bool) { @settings_slot.change(it => it.is_muted = is_muted) }

@@ -4,12 +4,14 @@ import widgets/shortcuts { Command }
 import ./controls
 import ./game
 import ./panels
+import ./saved
 
-pub type Order = voyages | start_over | help
+pub type Order = voyages | start_over | mute | help
 
 pub const commands: List<Command<Order>> = [
   Command { id: :voyages, label: "Voyages", keys: "v" },
   Command { id: :start_over, label: "Start over", keys: "r" },
+  Command { id: :mute, label: "Mute", keys: "m" },
   Command { id: :help, label: "How to play", keys: "?" },
 ]
 
@@ -17,14 +19,18 @@ pub fn carry_out(order: Order) {
   match order {
     :voyages => panels.open(:voyages)
     :start_over => controls.begin(game.charter)
+    :mute => saved.set_muted(not saved.settings.is_muted)
     :help => panels.open(:help)
   }
 }
 
-table icon_for(order: Order) -> icons.Drawing {
-  :voyages    => icons.map
-  :start_over => icons.rotate_ccw
-  :help       => icons.circle_question_mark
+fn icon_for(order: Order) -> icons.Drawing {
+  match order {
+    :voyages => icons.map
+    :start_over => icons.rotate_ccw
+    :mute => if saved.settings.is_muted { icons.volume_x } else { icons.volume_2 }
+    :help => icons.circle_question_mark
+  }
 }
 
 // A mouse leaves the focus where it is, so that Space goes on dropping.
@@ -34,6 +40,7 @@ pub view Toolbar() {
       <button
         class={if command.id == :voyages { "labeled" } else { "ghost icon" }}
         aria-label={command.label}
+        aria-pressed={if command.id == :mute { saved.settings.is_muted }}
         data-tip={command.label}
         data-tip-keys={command.keys.upper_ascii()}
         on.click={carry_out(command.id)}

@@ -45,3 +45,11 @@ test "the slow crane takes twice as long, and is remembered" {
   wait(1400ms)
   expect position(tab, css(".trolley")).0.is_near(240.0, 5.0)
 }
+
+test "muting is remembered" {
+  tab = open_tab("/")
+  expect tab.attribute("Mute", "aria-pressed") == "false"
+  tab.press("m")
+  tab.reload()
+  expect tab.attribute("Mute", "aria-pressed") == "true"
+}
