@@ -52,3 +52,8 @@
 }
 
 .game { display: grid; grid-template: auto minmax(0, 1fr) auto / minmax(0, 1fr); height: 100dvh; background: var(--ink); }
+
+@media (max-height: 480px) and (min-width: 560px) {
+  .game { grid-template: auto minmax(0, 1fr) / minmax(0, 1fr) auto; }
+  .game > header { grid-column: span 2; }
+}

@@ -1,5 +1,5 @@
 import test_tabs { css, open_tab, role, wait }
-import ./player { cell_of, position }
+import ./player { aim_at, cell_of, costly_stow, drop_at, open_game, position }
 
 with test_tabs
 
@@ -43,4 +43,50 @@ test "holding Space down drops only one container" {
   tab.key_repeat("space")
   wait(2s)
   expect tab.count(css(".stowed")) == 1 and tab.texts(css(".carried")) == ["4"]
+}
+
+test "the hold and the buttons fit the screens of phones, tablets and laptops" {
+  set_time_limit(120s)
+  tab = open_game()
+  tab.click("Voyages")
+  tab.click(css(".ticket", showing: "Gale Warning"))
+  for (width, height) in [
+    (320, 568), (390, 780), (844, 390), (768, 1024), (900, 700), (1250, 700),
+  ] {
+    tab.resize(width, height)
+    expect not tab.overflows_horizontally(css("html, .game > header"))
+
+    (hold, button) = (tab.bounding_box(css(".backdrop")), tab.bounding_box("Drop"))
+    expect hold.x >= 0.0 and hold.x + hold.width <= F64(width) and hold.width >= 12.0 * 20.0
+    expect button.y + button.height <= F64(height) and not button.overlaps(hold)
+  }
+}
+
+test "a finger drops one container, on the picture or on the button" {
+  set_time_limit(120s)
+  tab = open_game()
+  tab.tap(role(:img, "The ship"))
+  wait(1s)
+  expect tab.count(css(".stowed")) == 1
+  aim_at(tab, 0)
+  tab.tap("Drop")
+  wait(3s)
+  expect tab.count(css(".stowed")) == 2
+}
+
+test "a press that's held past the last drop doesn't set sail" {
+  tab = open_game()
+  drop_at(tab, costly_stow[..9])
+  aim_at(tab, 0)
+  key = each("space", "enter")
+  tab.key_down(key)
+  wait(2s)
+  tab.key_repeat(key)
+  tab.key_up(key)
+  expect tab.is_visible("Set sail")
+}
+
+test "nothing that a person might press makes the page panic" {
+  set_time_limit(120s)
+  open_game().run_random_steps(60)
 }

@@ -42,3 +42,15 @@ kbd { border: 1px solid; background: none; color: inherit; font-size: 0.7rem; op
   .playback { height: 64px; }
   ol { flex-wrap: wrap; align-content: start; height: 64px; margin: 0; }
 }
+
+/* On a phone that's on its side, this is a column beside the picture. */
+@media (max-height: 480px) and (min-width: 560px) {
+  footer { flex-direction: column; align-items: stretch; width: 210px; min-height: 0; padding: 8px 12px 12px; }
+  .news { grid-template-rows: auto minmax(0, 1fr); min-height: 0; }
+  [role="status"] { min-height: 3.9em; font-size: 0.85rem; }
+  .queue { --cell: 17px; display: grid; grid-template-rows: auto minmax(0, 1fr); gap: 0; }
+  .queue span { line-height: 1.5; }
+  ol { flex-wrap: wrap; align-content: start; height: 100%; margin: 0; }
+  .playback { flex-wrap: wrap; }
+  .main { min-width: 0; font-size: 1rem; }
+}

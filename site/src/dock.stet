@@ -13,7 +13,11 @@ pub view Dock() {
       <p role="status">{news()}</p>
       if playback.has_sailed { <PlaybackButtons/> } else { <Queue/> }
     </div>
-    if controls.next_step == :drop { <DropButton/> } else { <StepButton/> }
+    if controls.next_step == :drop {
+      <DropButton/>
+    } else {
+      <MainButton on.click={controls.take_step()}/>
+    }
   </footer>
 }
 
@@ -62,23 +66,29 @@ view Waiting(container: Container) {
   </li>
 }
 
-// A pointer or Space acts as it goes down, since a click comes too late for a game of timing. That
-// leaves the clicks that are made by Enter or a screen reader.
+// A click comes too late for a game of timing, so a pointer drops as it goes down. That leaves the
+// clicks that are made without one, as by a screen reader.
 view DropButton() {
+  <MainButton
+    on.pointerdown={if event.button == 0 { game.drop() }}
+    on.click={if event.click_count == 0 { game.drop() }}
+  />
+}
+
+// A key acts once, as it goes down, so one that's held can't run on into the next step.
+view MainButton(...button) {
   <button
     id="main-button"
     class="primary main"
     autofocus
-    on.pointerdown={if event.button == 0 { game.drop() }}
-    on.keydown.space.prevent={if not event.repeat { game.drop() }}
-    on.click={if event.click_count == 0 { game.drop() }}
+    on.keydown={
+      if event.key != " " and event.key != "Enter" { return }
+      event.prevent_default()
+      event.stop_propagation()
+      if not event.repeat { controls.take_step() }
+    }
+    ...
   >
-    {controls.next_step.label}<kbd aria-hidden="true">"Space"</kbd>
-  </button>
-}
-
-view StepButton() {
-  <button id="main-button" class="primary main" autofocus on.click={controls.take_step()}>
     {controls.next_step.label}<kbd aria-hidden="true">"Space"</kbd>
   </button>
 }

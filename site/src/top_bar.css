@@ -1,5 +1,6 @@
-header { display: flex; align-items: center; gap: 8px 28px; padding: 10px 20px; }
-hgroup { display: block; white-space: nowrap; }
+header { display: flex; align-items: center; gap: 20px; padding: 10px 20px; }
+hgroup { display: block; }
+h1, hgroup p { white-space: nowrap; }
 h1 { margin: 0; font-size: 1.15rem; font-weight: 800; line-height: 1.25; }
 hgroup p { margin: 0; font-size: 0.85rem; color: var(--quiet); }
 
@@ -38,15 +39,22 @@ dd { margin: 0; font-size: 1.2rem; font-weight: 800; line-height: 1.2; font-vari
 .fees { color: var(--fee); }
 
 /* The ports' names are kept for screen readers. */
-@media (max-width: 1180px) {
+@media (max-width: 1240px) {
+  header { gap: 16px; }
   .name { position: absolute; clip-path: inset(50%); width: 1px; overflow: hidden; }
-  li b { grid-row: auto; }
+  li { grid-template-columns: auto; justify-items: center; gap: 1px; padding: 4px 3px 1px; font-size: 0.72rem; text-align: center; }
+  li b { grid-row: auto; width: 32px; height: 22px; font-size: 0.9rem; }
 }
-@media (max-width: 880px) and (min-height: 481px) {
-  header { flex-wrap: wrap; gap: 4px 12px; padding: 8px 12px; }
-  hgroup { flex: 1; }
+@media (max-height: 480px) {
+  header { padding-block: 3px; }
+}
+@media (max-width: 720px) {
+  header { flex-wrap: wrap; justify-content: space-between; gap: 2px 0; padding: 6px 12px; }
+  hgroup { width: calc(100% - 150px); }
   h1 { font-size: 1rem; }
-  ol { order: 2; flex-basis: 100%; justify-content: space-between; gap: 0; }
-  li { gap: 4px; padding: 3px; font-size: 0.75rem; }
-  li b { width: 24px; height: 24px; font-size: 0.9rem; }
+  ol { order: 1; flex: none; gap: 0; margin-inline-start: -3px; }
+  dl { order: 2; gap: 10px; }
+  dt { font-size: 0.68rem; }
+  dd { font-size: 0.95rem; }
+  li b { width: 28px; }
 }
