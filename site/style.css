@@ -7,16 +7,9 @@
   --ink: #14213a;
   --quiet: #a9b8d0;
   --fee: #ffb95a;
-  --background: #14213a;
-  --card: #1b2b49;
-  --popover: #1b2b49;
-  --secondary: #2b3f66;
-  --accent: #2b3f66;
-  --muted: #2b3f66;
-  --border: #33476e;
-  --muted-foreground: #a9b8d0;
   --steel: #d8674a;
   --cable: #14213a;
+  --hull: #1d3557;
   --window: #7fc4e0;
   --radius: 10px;
   --font-sans: ui-rounded, "Avenir Next", "Segoe UI", system-ui, sans-serif;
@@ -29,29 +22,44 @@
 .port-bluehaven { --paint: #449ff0; --paint-dark: #1b5799; }
 .port-violet { --paint: #a97bea; --paint-dark: #603aa3; }
 
+/* `--haze` is a color, and how much of it to mix into the land. */
 .sky-morning {
-  --zenith: #74b9e8; --skyline: #fde9cf; --sea: #2f8fb3; --haze: #fff1dc30;
+  --zenith: #74b9e8; --skyline: #fde9cf; --sea: #2f8fb3; --haze: #fff1dc 20%;
   --sun: #fff6d0; --sun-at: -300px -330px; --cloud: #ffffffd0;
 }
 .sky-noon {
-  --zenith: #3f9be0; --skyline: #cdeefb; --sea: #1785b8; --haze: #e5f6ff20;
+  --zenith: #3f9be0; --skyline: #cdeefb; --sea: #1785b8; --haze: #e5f6ff 15%;
   --sun: #fffbe6; --sun-at: -300px -420px; --cloud: #ffffffe0;
 }
 .sky-sunset {
-  --zenith: #54478f; --skyline: #ffb273; --sea: #46598f; --haze: #7a2f5a40;
-  --sun: #ffe3a1; --sun-at: 690px -235px; --cloud: #ffb8a8a0; --window: #ffdf8e; --steel: #7c3541;
+  --zenith: #54478f; --skyline: #ffb273; --sea: #46598f; --haze: #7a2f5a 25%;
+  --sun: #ffe3a1; --sun-at: -300px -290px; --cloud: #ffb8a8a0; --window: #ffdf8e; --steel: #7c3541;
 }
 .sky-night {
-  --zenith: #0d1738; --skyline: #46609f; --sea: #172f5e; --haze: #0a123488; --stars: 1;
-  --sun: #ffffff; --sun-at: -310px -440px; --cloud: #8fa3d630; --window: #ffe27a; --steel: #96524e;
-  --cable: #aebbd6;
+  --zenith: #0d1738; --skyline: #46609f; --sea: #172f5e; --haze: #0a1234 55%; --stars: 1;
+  --sun: #f4f1dc; --sun-at: -310px -440px; --cloud: #8fa3d630; --window: #ffe27a; --steel: #96524e;
+  --cable: #aebbd6; --hull: #35548a;
 }
 .sky-gale {
-  --zenith: #3c4a5e; --skyline: #a5b4bb; --sea: #2c5866; --haze: #26364866;
+  --zenith: #3c4a5e; --skyline: #a5b4bb; --sea: #2c5866; --haze: #263648 40%;
   --sun: transparent; --sun-at: 0 0; --cloud: #28344599; --window: #ffdf8e; --steel: #b55a45;
 }
 
-.game { display: grid; grid-template: auto minmax(0, 1fr) auto / minmax(0, 1fr); height: 100dvh; background: var(--ink); }
+/* The page is always dark, so these turn the look's grays to navy. */
+.game {
+  --background: #14213a;
+  --card: #1b2b49;
+  --popover: #1b2b49;
+  --secondary: #2b3f66;
+  --accent: #2b3f66;
+  --muted: #2b3f66;
+  --border: #33476e;
+  --muted-foreground: #a9b8d0;
+  display: grid;
+  grid-template: auto minmax(0, 1fr) auto / minmax(0, 1fr);
+  height: 100dvh;
+  background: var(--ink);
+}
 
 @media (max-height: 480px) and (min-width: 560px) {
   .game { grid-template: auto minmax(0, 1fr) / minmax(0, 1fr) auto; }

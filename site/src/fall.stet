@@ -2,7 +2,8 @@
 // lands, and this only says how it gets there.
 import ./crane { Pose, flight_ms }
 import ./layout {
-  Spot, cell_height, clearance, crane_x, eased, floor_of, hanging_spot, mix, spot_of,
+  Spot, cell_height, cell_width, clearance, crane_x, eased, floor_of, hanging_spot, mix, spot_of,
+  width_of,
 }
 import ./loading { Landing }
 
@@ -38,7 +39,11 @@ pub fn Fall.spot_at(self, seconds: F64) -> Spot {
 pub fn Fall.retrieved_spot_at(self, seconds: F64, lean: F64, hook: Spot) -> Spot {
   landed = spot_of(@landing.box)
   clear = Spot { ..landed, y: min(landed.y, floor_of(@tiers) - cell_height) }
-  leaning = Spot { ..landed, tilt: lean * eased(seconds, 0.0, 0.25) }
+  tilt = lean * eased(seconds, 0.0, 0.25)
+
+  // It pivots a cell in from its loose end, so that it doesn't sink into what's under it.
+  arm = max(width_of(@landing.box.container.length) / 2.0 - cell_width, 0.0)
+  leaning = Spot { ..landed, y: landed.y - arm * tilt.abs().to_radians().sin(), tilt }
   halfway = mix(teeter_seconds, retrieval_seconds, 0.5)
   leaning
     .toward(clear, eased(seconds, teeter_seconds, halfway))

@@ -1,4 +1,4 @@
-.hull { fill: #1d3557; }
+.hull { fill: var(--hull); }
 .keel { fill: #b8402f; }
 .stripe, .anchor { fill: none; stroke: #f4ead5; stroke-width: 4; stroke-linejoin: round; }
 .anchor { stroke-width: 3; stroke-linecap: round; opacity: 0.7; }
@@ -20,6 +20,10 @@
 .smoke { fill: white; opacity: 0; transform-box: fill-box; transform-origin: center; }
 @media (prefers-reduced-motion: no-preference) {
   .smoke { animation: smoke 3s linear infinite; }
+  .stowed > :global(g) { animation: settle 200ms ease-out; }
+}
+@keyframes settle {
+  40% { translate: 0 -4px; }
 }
 @keyframes smoke {
   from { opacity: 0.6; scale: 0.6; }

@@ -8,7 +8,7 @@ import ./loading_scene { FeeTags, LoadingCrane }
 import ./playback
 import ./ship { Ship }
 import ./voyage_scene { IdleCrane, Rack, WorkingCrane, Yard }
-import ./weather { Haze, Rain, Sky, Waves }
+import ./weather { Rain, Sky, Waves }
 
 const port_spacing = 3400.0
 
@@ -59,14 +59,11 @@ pub view Stage() {
 
 view Shore() {
   for berth in @astern..=@ahead {
-    <g transform="{slide(berth)} translate({@middle} {quay_y})">
-      <Coast port={port_at(berth)} margin={@middle + 260.0}/>
-      <Quay/>
-    </g>
-  }
-  <Haze/>
-  for berth in @astern..=@ahead {
     <g transform={slide(berth)}>
+      <g transform="translate({@middle} {quay_y})">
+        <Coast port={port_at(berth)} margin={@middle + 260.0}/>
+        <Quay/>
+      </g>
       <Gantry columns={@columns} tiers={@tiers} port={port_at(berth)}/>
       if berth > 0 { <Rack/> }
     </g>

@@ -24,7 +24,7 @@ small { color: var(--quiet); }
 
 svg { width: 100%; height: auto; margin-bottom: 7px; background: linear-gradient(var(--zenith), var(--skyline)); }
 .cabin { fill: #f8f1e1; }
-.hull { fill: #1d3557; }
+.hull { fill: var(--hull); }
 .sea { fill: var(--sea); }
 .cells { stroke: #ee5a4b; stroke-width: 6; stroke-dasharray: 6.8 1.2; }
 .cells:nth-of-type(5n + 3) { stroke: #a97bea; }

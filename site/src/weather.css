@@ -3,7 +3,6 @@
 .stars { stroke: white; stroke-width: 2.6; stroke-linecap: round; opacity: var(--stars, 0); }
 .sun { fill: var(--sun); translate: var(--sun-at); }
 .clouds { fill: var(--cloud); }
-.haze { fill: var(--haze); }
 .far-sea { fill: color-mix(in srgb, var(--sea), var(--skyline) 30%); }
 .waves { fill: color-mix(in srgb, var(--sea), var(--skyline) 14%); }
 .row-1 { fill: var(--sea); opacity: 0.88; }

@@ -40,11 +40,6 @@ fn scatter_stars() -> Text {
   path
 }
 
-// This dims whatever has been drawn so far, so that the ship and her cargo stand out.
-pub view Haze() {
-  <rect class="haze" x={-reach} y={-reach} width={2.0 * reach} height={2.0 * reach}/>
-}
-
 const wave_length = 120.0
 const swell = "M {-reach} 0 q 30 -9 60 0" + " t 60 0".repeat(132) + " V {reach} H {-reach} Z"
 
