@@ -52,7 +52,7 @@ test "containers that have no place are left ashore at $400 each" {
 
   // This leaves the columns 0, 2, 1, 2, 0 and 2 high, where nothing of two cells can stand.
   drop_at(tab, [3, 1, 3, 5, 5, 1])
-  expect status(tab) == "A clean stow. 2 containers left ashore for want of a place: $800."
+  expect status(tab) == "That leaves 2 containers ashore with no place: $800."
   expect tab.texts(css(".carried")) == ["5"] and tab.texts(css(".queue li")) == ["2"]
   expect fees(tab) == "$800"
 }

@@ -7,16 +7,14 @@ pub const opening = "Tap or press Space to drop. Low numbers leave first, so kee
 
 // `before` and `after` are the loading on each side of this drop.
 pub fn on_drop(landing: Landing, before: Loading, after: Loading) -> Text {
-  var sentences: List<Text> = [on_landing(landing, after)]
   stranded = after.left_ashore.size - before.left_ashore.size
-  if stranded > 0 {
-    sentences.push(
-      "{stranded.with_noun("container")} left ashore for want of a place: {dollars(stranded * ashore_fee)}."
-    )
+  remark = if stranded == 0 {
+    on_landing(landing, after)
+  } else {
+    "That leaves {stranded.with_noun("container")} ashore with no place: {dollars(stranded * ashore_fee)}."
   }
 
-  if after.is_finished() { sentences.push("She's ready to sail.") }
-  sentences.join(" ")
+  if after.is_finished() { "{remark} She's ready to sail." } else { remark }
 }
 
 fn on_landing(landing: Landing, after: Loading) -> Text {
