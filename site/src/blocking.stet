@@ -30,6 +30,13 @@ pub fn fates_at(port: Port, stowed: [Stowed]) -> List<Fate> {
   claim result.size == stowed.size
   claim every i, box in stowed { result[i] == fate_by_rule(stowed, result, box, port) }
 
+  // Nobody pays to lift a container unless a delivery lies in a lower tier.
+  claim every i, box in stowed {
+    if result[i] == :lifted {
+      any other in stowed { other.container.port == port and other.tier < box.tier }
+    }
+  }
+
   // Nothing is ever pulled out from under a container that's still in the hold.
   claim every i, upper in stowed {
     every j, lower in stowed {
@@ -41,6 +48,11 @@ pub fn fates_at(port: Port, stowed: [Stowed]) -> List<Fate> {
   for at, box in stowed {
     invariant fates.size == at
     invariant every i in 0..at { fates[i] == fate_by_rule(stowed, fates, stowed[i], port) }
+    invariant every i in 0..at {
+      if fates[i] == :lifted {
+        any other in stowed { other.container.port == port and other.tier < stowed[i].tier }
+      }
+    }
 
     fates.push(
       if box.container.port == port {

@@ -100,6 +100,9 @@ pub fn Hold.new(columns: Columns, tiers: Tiers) -> Hold { Hold { columns, tiers,
 pub fn Hold.last_start(self, container: Container) -> Int { @columns - container.length }
 
 pub fn Hold.fit(self, container: Container, column: Column) -> Fit {
+  spec landed = lowered(@stowed, container, column)
+  claim (result == :firm) == (landed.tier < @tiers and stands_firm(@stowed, landed))
+
   box = lowered(@stowed, container, column)
   if box.tier >= @tiers { return :too_high }
   if is_supported(@stowed, box) { :firm } else { :unsupported }

@@ -17,6 +17,9 @@ pub type Loading {
 pub data Landing { box: Stowed, fit: Fit }
 
 pub fn Loading.new(columns: Columns, tiers: Tiers, take cargo: List<Container>) -> Loading {
+  claim result.hold.stowed.is_empty() and result.left_ashore + result.waiting == cargo
+  claim every container in result.left_ashore { not result.hold.has_place_for(container) }
+
   hold = Hold(columns, tiers)
   skipped = count_misfits(hold, cargo)
   Loading { hold, waiting: cargo[skipped..], left_ashore: cargo[..skipped], bad_drops: 0 }
@@ -35,6 +38,13 @@ pub fn Loading.is_finished(self) -> Bool { @waiting.is_empty() }
 
 // What would happen if the crane let go now. It's none if there's nothing left to load.
 pub fn Loading.preview(self, pose: Pose) -> Landing? {
+  claim (result is none) == @waiting.is_empty()
+  claim if result is some(landing) {
+    column = pose.landing_column(@waiting[0].length, @hold.columns)
+    landing.box == lowered(@hold.stowed, @waiting[0], column)
+      and landing.fit == @hold.fit(@waiting[0], column)
+  }
+
   container = try @waiting.first()
   column = pose.landing_column(container.length, @hold.columns)
   Landing { box: lowered(@hold.stowed, container, column), fit: @hold.fit(container, column) }
