@@ -74,4 +74,8 @@ test "the bosun's stow can be seen and sailed, and earns no record" {
   tab.click("Try again")
   tab.click("Voyages")
   expect tab.texts(css(".record"))[0] == "Best $300"
+
+  tab.click("Close")
+  finish(tab, costly_stow)
+  expect tab.is_visible("$300 over par")
 }

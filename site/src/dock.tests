@@ -1,5 +1,5 @@
 import test_tabs { css, wait }
-import ./player { aim_at, drop_at, fees, fees_by_port, open_game, status }
+import ./player { aim_at, costly_stow, drop_at, fees, fees_by_port, open_game, status }
 
 with test_tabs
 
@@ -55,4 +55,10 @@ test "containers that have no place are left ashore at $400 each" {
   expect status(tab) == "That leaves 2 containers ashore with no place: $800."
   expect tab.texts(css(".carried")) == ["5"] and tab.texts(css(".queue li")) == ["2"]
   expect fees(tab) == "$800"
+}
+
+test "a container that will be lifted twice is tagged with both fees" {
+  tab = open_game()
+  drop_at(tab, costly_stow)
+  expect tab.texts(css(".tag")) == ["$100", "$200"]
 }

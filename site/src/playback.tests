@@ -81,3 +81,24 @@ test "a whole game plays through with the sound on" {
   wait(13s)
   expect tab.is_visible("$350 over par")
 }
+
+test "the lorries at the second port drive off with its containers, and no others" {
+  tab = sail_costly_stow()
+  expect becomes_true(30s, () => tab.texts(css(".sign")) == ["2 · Goldsand"])
+  var seen = Set<Text>()
+  while tab.texts(css(".sign")) == ["2 · Goldsand"] {
+    for number in tab.texts(css(".delivered")) { seen.add(number) }
+    wait(500ms)
+  }
+
+  expect seen == Set.of(["2"])
+}
+
+test "a voyage that was left paused doesn't pause the next one" {
+  tab = sail_costly_stow()
+  tab.click("Pause")
+  tab.click("Start over")
+  drop_at(tab, costly_stow)
+  tab.click("Set sail")
+  expect tab.is_visible("Pause")
+}

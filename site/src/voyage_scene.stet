@@ -86,7 +86,7 @@ view Lorry(load: Container?, offset: F64, opacity: F64) {
       for x in [-58, -40, 54, 94] { <circle class="tire" cx={x} cy="-7" r="6"/> }
     </g>
     if load is some(container) {
-      <Crate container={container} spot={lorry_spot(@columns)}/>
+      <Crate class="delivered" container={container} spot={lorry_spot(@columns)}/>
     }
   </g>
 }
