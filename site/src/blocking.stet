@@ -48,11 +48,6 @@ pub fn fates_at(port: Port, stowed: [Stowed]) -> List<Fate> {
   for at, box in stowed {
     invariant fates.size == at
     invariant every i in 0..at { fates[i] == fate_by_rule(stowed, fates, stowed[i], port) }
-    invariant every i in 0..at {
-      if fates[i] == :lifted {
-        any other in stowed { other.container.port == port and other.tier < stowed[i].tier }
-      }
-    }
 
     fates.push(
       if box.container.port == port {

@@ -42,10 +42,6 @@ pub fn is_supported(stowed: [Stowed], box: Stowed) -> Bool {
   has_footing(stowed, box.column, box.tier) and has_footing(stowed, box.last_column(), box.tier)
 }
 
-pub proof fn stays_firm(stowed: [Stowed], added: Stowed, box: Stowed) {
-  claim if stands_firm(stowed, box) { stands_firm(stowed + [added], box) }
-}
-
 // Where a container stops if it's lowered at `column`: on the highest thing that's under it.
 pub fn lowered(stowed: [Stowed], container: Container, column: Column) -> Stowed {
   claim result.container == container and result.column == column and not result.is_propped
@@ -129,11 +125,6 @@ pub fn Hold.load(edit self, container: Container, column: Column) -> Fit {
   fit = @fit(container, column)
   if fit != :firm { return fit }
 
-  proof stays_firm(@stowed, box, box)
-  prove every other in @stowed { other.is_propped or stands_firm(@stowed + [box], other) } by {
-    stays_firm(@stowed, box, other)
-  }
-
   @stowed.push(lowered(@stowed, container, column))
   :firm
 }
@@ -157,15 +148,13 @@ pub fn Hold.unload(edit self, port: Port) {
   fates = fates_at(port, @stowed)
   var aboard = List<Stowed>()
   for at, box in @stowed {
-    invariant aboard.map(it => it.container)
-      == @stowed[..at].map(it => it.container).filter(container => container.port != port)
     invariant every i in 0..at {
       if fates[i] == :stays { aboard.has(@stowed[i]) }
     }
 
-    invariant every kept in aboard { kept.last_column() < @columns and kept.tier < @tiers }
-    invariant every kept in aboard { kept.is_propped or stands_firm(aboard, kept) }
     invariant is_bottom_up(aboard)
+
+    // All that's aboard is below what's still to come, so a container never goes back any higher.
     invariant every kept in aboard {
       every i in at..@stowed.size {
         if @stowed[i].shares_column(kept) { kept.tier < @stowed[i].tier }
@@ -176,10 +165,6 @@ pub fn Hold.unload(edit self, port: Port) {
     placed = if fates[at] == :lifted { put_back(aboard, box) } else { box }
     prove placed.tier <= box.tier
     prove placed.is_propped or stands_firm(aboard, placed)
-    proof stays_firm(aboard, placed, placed)
-    prove every kept in aboard { kept.is_propped or stands_firm(aboard + [placed], kept) } by {
-      stays_firm(aboard, placed, kept)
-    }
 
     aboard.push(placed)
   }

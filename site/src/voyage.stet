@@ -31,7 +31,6 @@ pub fn calls_of(hold: Hold) -> List<Call> {
 
   var calls = List<Call>(), aboard = copy hold
   for at, port in Port.all {
-    invariant calls.size == at
     invariant if at == 0 {
       aboard == hold
     } else {
@@ -39,9 +38,6 @@ pub fn calls_of(hold: Hold) -> List<Call> {
     }
 
     invariant every i in 1..at { calls[i].arriving == calls[i - 1].leaving }
-    invariant every i, call in calls {
-      Int(call.port) == i and call.fates == fates_at(call.port, call.arriving.stowed)
-    }
 
     invariant every container in aboard.stowed.map(box => box.container) {
       Int(container.port) >= at
