@@ -49,10 +49,19 @@ fn Motion.trolley_at(self, seconds: F64, columns: Columns) -> F64 {
 fn Motion.swing_at(self, seconds: F64) -> F64 { @reach * (tau * seconds / @period).sin() }
 
 // Where the container's middle is when its flight ends, if it's let go now.
-pub fn Pose.aim(self) -> Int { @trolley + @swing + @velocity * flight_ms / 1000 }
+pub fn Pose.aim(self) -> Int {
+  // It's the trolley, plus the swing, plus 0.3 seconds of their speed, to a thousandth of a cell.
+  claim (10 * (result - @trolley - @swing) - 3 * @velocity).abs() < 10
+
+  @trolley + @swing + @velocity * flight_ms / 1000
+}
 
 // Where the middle of a container is, if its left end is at this column.
-pub fn middle_of(column: Int, length: Length) -> Int { column * cell + length * cell / 2 }
+pub fn middle_of(column: Int, length: Length) -> Int {
+  claim result - column * cell == (column + length) * cell - result
+
+  column * cell + length * cell / 2
+}
 
 // The column that a container's left end settles into.
 pub fn Pose.landing_column(self, length: Length, columns: Columns) -> Column {
@@ -69,6 +78,19 @@ pub fn Pose.landing_column(self, length: Length, columns: Columns) -> Column {
 pub proof fn landing_follows_the_crane(a: Pose, b: Pose, length: Length, columns: Columns) {
   require a.trolley <= b.trolley and a.swing <= b.swing and a.velocity <= b.velocity
   claim a.landing_column(length, columns) <= b.landing_column(length, columns)
+}
+
+// Neither the swing nor the speed can be ignored. Away from the walls, each cell of position, of
+// swing or of flight moves the landing by one column.
+pub proof fn each_cell_is_a_column(a: Pose, b: Pose, cells: Int, length: Length, columns: Columns) {
+  require a.velocity % 10 == 0 and b.velocity % 10 == 0
+  require 10 * (b.trolley - a.trolley + b.swing - a.swing) + 3 * (b.velocity - a.velocity)
+    == 10 * cells * cell
+
+  spec from = a.landing_column(length, columns)
+  claim if 0 < from < columns - length {
+    b.landing_column(length, columns) == max(0, min(from + cells, columns - length))
+  }
 }
 
 // A container that hangs still over a place lands in it.

@@ -36,3 +36,13 @@ test "the crane still moves when the page has been open for a month" {
   motion = Motion { speed: 2.0, reach: 0.5, period: 2.0 }
   expect motion.pose_at(30.0 * 86_400.0 + 2.5, 9).swing == 500
 }
+
+test "the speed at release is the trolley's and the swing's together" {
+  steady = Motion { speed: 2.0, reach: 0.0, period: 2.0 }
+  swaying = Motion { speed: 2.0, reach: 0.5, period: 2.0 }
+
+  // At 0 and 4 seconds the trolley is in the middle, going right and then left. Its rounded turns
+  // make it a little faster than its average there.
+  expect [0.0, 4.0].map(seconds => steady.pose_at(seconds, 9).velocity) == [2247, -2247]
+  expect [0.0, 4.0].map(seconds => swaying.pose_at(seconds, 9).velocity) == [3817, -676]
+}
