@@ -9,7 +9,13 @@ pub data Logbook { best: Map<Text, Best> = Map() }
 pub Logbook is Json
 
 pub fn Logbook.enter(edit self, key: Str, entry: Best) {
-  claim @best.get(key) is some(kept) and kept.total <= entry.total
+  // The entry is kept, with its own stars, exactly when it's the first or beats the record.
+  spec record = (old @best).get(key)
+  claim @best.get(key)
+    == if record is some(best) and best.total <= entry.total { record } else { some(entry) }
+
+  // No other voyage's record is changed or made up.
+  claim every name: Text { name == key or @best.get(name) == (old @best).get(name) }
 
   // No record is ever lost, or replaced by a worse one.
   claim every name, before in old @best {

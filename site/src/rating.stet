@@ -10,8 +10,15 @@ pub const near_par = 300
 
 pub fn stars_for(total: Int, par: Int) -> Stars {
   claim (result == 3) == (total <= par)
+  claim (result == 2) == (par < total <= par + 300)
 
   if total <= par { 3 } else if total - par <= near_par { 2 } else { 1 }
+}
+
+// So keeping the lowest bill keeps the most stars too.
+pub proof fn a_lower_bill_never_gets_fewer_stars(lower: Int, higher: Int, par: Int) {
+  require 0 <= lower <= higher and par >= 0
+  claim stars_for(lower, par) >= stars_for(higher, par)
 }
 
 pub fn verdict(total: Int, par: Int) -> Text {
