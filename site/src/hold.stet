@@ -12,7 +12,11 @@ pub type Tiers = Int where 1 <= it <= 6
 // timber under it, in place of cargo that has been delivered.
 pub data Stowed { container: Container, column: Column, tier: Size, is_propped: Bool = false }
 
-pub fn Stowed.last_column(self) -> Int { @column + @container.length - 1 }
+pub fn Stowed.last_column(self) -> Int {
+  claim @fills(result, @tier) and not @fills(result + 1, @tier)
+
+  @column + @container.length - 1
+}
 
 pub fn Stowed.fills(self, column: Int, tier: Int) -> Bool {
   @tier == tier and @column <= column < @column + @container.length
@@ -24,11 +28,23 @@ pub fn Stowed.shares_column(self, other: Stowed) -> Bool {
   @column <= other.last_column() and other.column <= @last_column()
 }
 
+// A container and its columns, which don't change during a voyage, though its tier may.
+pub spec data Footprint { container: Container, column: Column }
+
+pub spec fn Stowed.footprint(self) -> Footprint {
+  Footprint { container: @container, column: @column }
+}
+
 // A container bears on its two ends, so its middle may bridge a gap.
 pub spec fn stands_firm(stowed: [Stowed], box: Stowed) -> Bool {
   box.tier == 0
     or ((any left in stowed { left.fills(box.column, box.tier - 1) })
       and (any right in stowed { right.fills(box.last_column(), box.tier - 1) }))
+}
+
+// Whether a container rests on the floor or on another, and so can't sink any further.
+pub spec fn is_settled(stowed: [Stowed], box: Stowed) -> Bool {
+  box.tier == 0 or any other in stowed { box.shares_column(other) and other.tier == box.tier - 1 }
 }
 
 // Whether the floor or a container is right under this cell.
@@ -80,7 +96,10 @@ pub type Hold {
   // Every container is inside the hold.
   claim every box in @stowed { box.last_column() < @columns and box.tier < @tiers }
   claim is_bottom_up(@stowed)
-  claim every box in @stowed { box.is_propped or stands_firm(@stowed, box) }
+  // Nothing floats.
+  claim every box in @stowed { is_settled(@stowed, box) }
+  // There's timber under just those that need it.
+  claim every box in @stowed { box.is_propped != stands_firm(@stowed, box) }
 
 pub proof fn no_cell_is_filled_twice(hold: Hold, column: Int, tier: Int) {
   claim every i, a in hold.stowed {
@@ -90,14 +109,25 @@ pub proof fn no_cell_is_filled_twice(hold: Hold, column: Int, tier: Int) {
   }
 }
 
-pub fn Hold.new(columns: Columns, tiers: Tiers) -> Hold { Hold { columns, tiers, stowed: [] } }
+pub spec fn Hold.footprints(self) -> [Footprint] { @stowed.map(box => box.footprint()) }
+
+pub fn Hold.new(columns: Columns, tiers: Tiers) -> Hold {
+  claim result.columns == columns and result.tiers == tiers and result.stowed.is_empty()
+
+  Hold { columns, tiers, stowed: [] }
+}
 
 // The last column at which this container's left end can go.
-pub fn Hold.last_start(self, container: Container) -> Int { @columns - container.length }
+pub fn Hold.last_start(self, container: Container) -> Int {
+  claim result + container.length == @columns
+
+  @columns - container.length
+}
 
 pub fn Hold.fit(self, container: Container, column: Column) -> Fit {
   spec landed = lowered(@stowed, container, column)
   claim (result == :firm) == (landed.tier < @tiers and stands_firm(@stowed, landed))
+  claim (result == :too_high) == (landed.tier >= @tiers)
 
   box = lowered(@stowed, container, column)
   if box.tier >= @tiers { return :too_high }
@@ -131,12 +161,16 @@ pub fn Hold.load(edit self, container: Container, column: Column) -> Fit {
 
 // A lifted container goes back into its own columns, and settles as far as it can.
 fn put_back(stowed: [Stowed], box: Stowed) -> Stowed {
+  claim result.footprint() == box.footprint() and rests_on(stowed, result)
+
   settled = lowered(stowed, box.container, box.column)
   Stowed { ..settled, is_propped: not is_supported(stowed, settled) }
 }
 
 // Delivers this port's containers. Those that were in the way go back in their old order.
 pub fn Hold.unload(edit self, port: Port) {
+  // With the hold's own claims, this leaves only one tier that each container can be in.
+  claim @footprints() == (old self).footprints().filter(it => it.container.port != port)
   claim @stowed.map(box => box.container)
     == (old @stowed).map(box => box.container).filter(container => container.port != port)
   claim every i, fate in fates_at(port, old @stowed) {
@@ -152,7 +186,7 @@ pub fn Hold.unload(edit self, port: Port) {
       if fates[i] == :stays { aboard.has(@stowed[i]) }
     }
 
-    invariant is_bottom_up(aboard)
+    invariant is_sound(aboard)
 
     // All that's aboard is below what's still to come, so a container never goes back any higher.
     invariant every kept in aboard {
@@ -161,13 +195,59 @@ pub fn Hold.unload(edit self, port: Port) {
       }
     }
 
+    // Nothing has changed under a container that stays.
+    invariant every kept in aboard {
+      every i in at..@stowed.size {
+        if fates[i] == :stays and @stowed[i].shares_column(kept) { @stowed.has(kept) }
+      }
+    }
+
     if fates[at] == :delivered { continue }
     placed = if fates[at] == :lifted { put_back(aboard, box) } else { box }
     prove placed.tier <= box.tier
-    prove placed.is_propped or stands_firm(aboard, placed)
-
+    prove if fates[at] == :stays { rests_on(aboard, box) } by { same_ground(@stowed, aboard, box) }
+    proof stacking_is_sound(aboard, placed)
     aboard.push(placed)
   }
 
   @stowed = aboard
+}
+
+// A container can go on top of these.
+spec fn rests_on(stowed: [Stowed], box: Stowed) -> Bool {
+  (every other in stowed {
+    if box.shares_column(other) { other.tier < box.tier }
+  })
+    and is_settled(stowed, box)
+    and box.is_propped != stands_firm(stowed, box)
+}
+
+spec fn is_sound(stowed: [Stowed]) -> Bool {
+  opaque
+
+  is_bottom_up(stowed) and every box in stowed {
+    is_settled(stowed, box) and box.is_propped != stands_firm(stowed, box)
+  }
+}
+
+proof fn stacking_is_sound(stowed: [Stowed], box: Stowed) {
+  require is_sound(stowed) and rests_on(stowed, box)
+  claim is_sound(stowed + [box])
+
+  prove every other in stowed + [box] {
+    stands_firm(stowed + [box], other) == stands_firm(stowed, other)
+  }
+}
+
+proof fn same_ground(before: [Stowed], after: [Stowed], box: Stowed) {
+  require every other in before {
+    if covers(box, other) { after.has(other) }
+  }
+
+  require every other in after {
+    if box.shares_column(other) { before.has(other) }
+  }
+
+  claim is_settled(before, box) == is_settled(after, box)
+  claim stands_firm(before, box) == stands_firm(after, box)
 }
