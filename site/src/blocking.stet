@@ -14,8 +14,7 @@ pub fn covers(upper: Stowed, lower: Stowed) -> Bool {
   upper.tier > lower.tier and upper.shares_column(lower)
 }
 
-// The rule for one container, given the fates of those under it. Each step down is to a lower tier,
-// so only one list of fates can satisfy this for every container.
+// The rule for one container, given the fates of those under it.
 pub spec fn fate_by_rule(stowed: [Stowed], fates: [Fate], box: Stowed, port: Port) -> Fate {
   is_in_the_way = any i in 0..min(stowed.size, fates.size) {
     fates[i] != :stays and covers(box, stowed[i])
@@ -24,11 +23,30 @@ pub spec fn fate_by_rule(stowed: [Stowed], fates: [Fate], box: Stowed, port: Por
   if box.container.port == port { :delivered } else if is_in_the_way { :lifted } else { :stays }
 }
 
+pub spec fn follows_the_rule(stowed: [Stowed], fates: [Fate], port: Port) -> Bool {
+  fates.size == stowed.size
+    and every i, box in stowed { fates[i] == fate_by_rule(stowed, fates, box, port) }
+}
+
+// No crew could lift less. If `taken` is any set of containers that has this port's, and that can
+// be got out with nothing left over it, then it has all those that the rule moves.
+pub proof fn no_crew_moves_less(stowed: [Stowed], fates: [Fate], port: Port, taken: [Stowed]) {
+  require is_bottom_up(stowed) and follows_the_rule(stowed, fates, port)
+  require every box in stowed {
+    if box.container.port == port or taken.any(lower => covers(box, lower)) { taken.has(box) }
+  }
+
+  claim every i, box in stowed { fates[i] == :stays or taken.has(box) }
+
+  prove every at in 0..=stowed.size {
+    every i in 0..at { fates[i] == :stays or taken.has(stowed[i]) }
+  }
+}
+
 // What happens to each container at this port.
 pub fn fates_at(port: Port, stowed: [Stowed]) -> List<Fate> {
   proved require is_bottom_up(stowed)
-  claim result.size == stowed.size
-  claim every i, box in stowed { result[i] == fate_by_rule(stowed, result, box, port) }
+  claim follows_the_rule(stowed, result, port)
 
   // Nobody pays to lift a container unless a delivery lies in a lower tier.
   claim every i, box in stowed {

@@ -1,10 +1,23 @@
 // What happens to a loaded hold at each of the five ports.
-import ./blocking { Fate, fates_at }
+import ./blocking { Fate, fates_at, follows_the_rule }
 import ./cargo { Port }
 import ./hold { Hold, Stowed }
 
 // A call at one port. `fates` has an entry for each container that's aboard on arrival.
-pub data Call { port: Port, arriving: Hold, fates: List<Fate>, leaving: Hold }
+pub type Call {
+  pub readonly port: Port,
+  pub readonly arriving: Hold,
+  pub readonly fates: List<Fate>,
+  pub readonly leaving: Hold,
+}
+  claim follows_the_rule(@arriving.stowed, @fates, @port)
+  // The port takes its own containers and no others, and the rest keep their columns and order.
+  claim @leaving.footprints() == @arriving.footprints().filter(it => it.container.port != @port)
+  // Those that weren't in the way haven't moved.
+  claim every i, box in @arriving.stowed {
+    if @fates[i] == :stays { @leaving.stowed.has(box) }
+  }
+  claim @leaving.columns == @arriving.columns and @leaving.tiers == @arriving.tiers
 
 pub fn Call.count(self, fate: Fate) -> Size { @fates.count(it => it == fate) }
 
