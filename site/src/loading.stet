@@ -1,6 +1,6 @@
 // Loading the ship, one drop at a time.
 import ./cargo { Container }
-import ./crane { Pose }
+import ./crane { Pose, middle_of }
 import ./hold { Columns, Fit, Hold, Stowed, Tiers, lowered }
 
 pub type Loading {
@@ -12,12 +12,14 @@ pub type Loading {
 }
   // The player is never handed a container that has nowhere to go.
   claim if @waiting.size > 0 { @hold.has_place_for(@waiting[0]) }
+  claim @bad_drops >= 0
 
 // Where a drop came down, and whether it could stay there.
 pub data Landing { box: Stowed, fit: Fit }
 
 pub fn Loading.new(columns: Columns, tiers: Tiers, take cargo: List<Container>) -> Loading {
   claim result.hold.stowed.is_empty() and result.left_ashore + result.waiting == cargo
+  claim result.hold.columns == columns and result.hold.tiers == tiers and result.bad_drops == 0
   claim every container in result.left_ashore { not result.hold.has_place_for(container) }
 
   hold = Hold(columns, tiers)
@@ -32,6 +34,11 @@ fn count_misfits(hold: Hold, queue: [Container]) -> Size {
   claim if result < queue.size { hold.has_place_for(queue[result]) }
 
   queue.find_where(container => hold.has_place_for(container)) else queue.size
+}
+
+// Every container, whether it's aboard, left ashore or still waiting.
+pub spec fn Loading.cargo(self) -> [Container] {
+  @hold.stowed.map(box => box.container) + @left_ashore + @waiting
 }
 
 pub fn Loading.is_finished(self) -> Bool { @waiting.is_empty() }
@@ -50,6 +57,18 @@ pub fn Loading.preview(self, pose: Pose) -> Landing? {
   Landing { box: lowered(@hold.stowed, container, column), fit: @hold.fit(container, column) }
 }
 
+// Loading can always go on: some pose of the crane gives the next container a firm place.
+pub proof fn a_firm_drop_is_possible(loading: Loading) {
+  require not loading.is_finished()
+  claim any pose: Pose { loading.preview(pose)?.fit == some(:firm) }
+
+  next = loading.waiting[0]
+  prove every column in 0..=loading.hold.last_start(next) {
+    pose = Pose { trolley: middle_of(column, next.length), swing: 0, velocity: 0 }
+    loading.preview(pose)?.fit == some(loading.hold.fit(next, column))
+  }
+}
+
 // Lets go of the container. If it isn't firm where it lands, the crane takes it back.
 pub fn Loading.release(edit self, pose: Pose) -> Landing? {
   claim result == (old self).preview(pose)
@@ -58,6 +77,7 @@ pub fn Loading.release(edit self, pose: Pose) -> Landing? {
       @hold.stowed == old @hold.stowed + [landing.box] and @bad_drops == old @bad_drops
     some(_) => @hold.stowed == old @hold.stowed
       and @waiting == old @waiting
+      and @left_ashore == old @left_ashore
       and @bad_drops == old @bad_drops + 1
     none => identical(self, old self)
   }
@@ -66,6 +86,11 @@ pub fn Loading.release(edit self, pose: Pose) -> Landing? {
   claim if result?.fit == some(:firm) {
     @left_ashore + @waiting == old @left_ashore + (old @waiting)[1..]
   }
+
+  // No container is lost or made up, none comes back from ashore, and the hold keeps its size.
+  claim is_permutation(@cargo(), (old self).cargo())
+  claim @left_ashore.size >= (old @left_ashore).size
+  claim @hold.columns == old @hold.columns and @hold.tiers == old @hold.tiers
 
   claim every i in (old @left_ashore).size..@left_ashore.size {
     not @hold.has_place_for(@left_ashore[i])
