@@ -1,8 +1,8 @@
 import ./crane { Pose, middle_of }
-import ./sketches { container }
+import ./sketches { queue_of }
 
 test "the bill adds up lifts, bad drops and cargo left ashore" {
-  cargo = [container(1, 1), container(2, 1), container(3, 1), container(4, 2), container(5, 4)]
+  cargo = queue_of([(1, 1), (2, 1), (3, 1), (4, 2), (5, 4)])
   var loading = Loading(4, 3, cargo)
 
   // The first three make a tower, and the fourth is dropped on it before it goes on the floor.

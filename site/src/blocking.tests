@@ -46,8 +46,8 @@ test "the crew moves what digging out each delivery would" (
   port: Port,
 ) {
   var hold = Hold(6, 5)
-  for (bound_for, length, column) in drops {
-    _ = hold.load(container(bound_for.number(), length), Int(column) % (7 - length))
+  for id, (bound_for, length, column) in drops {
+    _ = hold.load(container(bound_for.number(), length, id: id), Int(column) % (7 - length))
   }
 
   var moved = Set<Int>()

@@ -1,18 +1,18 @@
 import ./bill { bill_for }
 import ./cargo { Length, Port }
-import ./sketches { container }
+import ./sketches { queue_of }
 
 test "the bosun keeps room for a late port's cargo that's still to come" {
-  cargo = [container(1, 2), container(1, 2), container(5, 2), container(4, 2)]
+  cargo = queue_of([(1, 2), (1, 2), (5, 2), (4, 2)])
   expect bill_for(stow(Loading(4, 2, cargo))).total() == 0
 }
 
 test "the bosun pays for a lift that can't be avoided" {
-  expect bill_for(stow(Loading(4, 2, [container(1, 4), container(2, 4)]))).total() == 100
+  expect bill_for(stow(Loading(4, 2, queue_of([(1, 4), (2, 4)])))).total() == 100
 }
 
 test "the search remembers a later port's container under an earlier one's" {
-  cargo = [container(2, 4), container(1, 4), container(5, 4)]
+  cargo = queue_of([(2, 4), (1, 4), (5, 4)])
   expect best_plan(Loading(4, 3, cargo)).cost == 200
 }
 

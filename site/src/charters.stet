@@ -22,6 +22,8 @@ pub data Charter {
 
 // Shares the containers evenly among the ports, and then shuffles them.
 pub fn Charter.cargo(self) -> List<Container> {
+  claim result.all_distinct(container => container.id)
+
   var lengths = List<Length>()
   for at, count in @counts { lengths.grow_by(count, at + 1) }
   var ports = List.filled_by(lengths.size, at => Port.all[at % Port.all.size])

@@ -96,6 +96,8 @@ pub type Hold {
   // Every container is inside the hold.
   claim every box in @stowed { box.last_column() < @columns and box.tier < @tiers }
   claim is_bottom_up(@stowed)
+  // The script, the tags and the picture find a container by its id.
+  claim @stowed.all_distinct(box => box.container.id)
   // Nothing floats.
   claim every box in @stowed { is_settled(@stowed, box) }
   // There's timber under just those that need it.
@@ -147,6 +149,7 @@ pub fn Hold.has_place_for(self, container: Container) -> Bool {
 // Lowers a container into the hold, where it stays only if it's firm.
 pub fn Hold.load(edit self, container: Container, column: Column) -> Fit {
   require 0 <= column <= @last_start(container)
+  proved require every box in @stowed { box.container.id != container.id }
   spec box = lowered(old @stowed, container, column)
   claim (result == :firm) == (box.tier < @tiers and stands_firm(old @stowed, box))
   claim @stowed == if result == :firm { old @stowed + [box] } else { old @stowed }

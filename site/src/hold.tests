@@ -12,13 +12,13 @@ test "a long container bridges a gap, and nothing gets into the gap afterward" {
 
 test "a container is refused unless both of its ends are held up" {
   var hold = hold_with([(5, 1, 2)])
-  expect hold.load(container(1, 3), each(0, 1, 2)) == :unsupported
+  expect hold.load(container(1, 3, id: 1), each(0, 1, 2)) == :unsupported
   expect sketch(hold) == ["..5..."]
 }
 
 test "the top tier can be used, but nothing goes above it" {
   var hold = hold_with([(4, 1, 0), (3, 1, 0), (2, 1, 0), (1, 1, 0)])
-  expect hold.load(container(1, 1), 0) == :too_high
+  expect hold.load(container(1, 1, id: 4), 0) == :too_high
   expect hold.stowed.size == 4
 }
 
@@ -50,12 +50,12 @@ type AnyColumn = Int where 0 <= it < 6
 
 test "loading agrees with a model that keeps each column's height" (drops: [(Length, AnyColumn)]) {
   var hold = Hold(6, 4), heights = List.filled(6, 0)
-  for (length, wanted) in drops {
+  for id, (length, wanted) in drops {
     column = min(wanted, 6 - length)
     top = heights[column..column + length].max() else 0
     is_firm = top < 4 and heights[column] == top and heights[column + length - 1] == top
 
-    expect (hold.load(container(1, length), column) == :firm) == is_firm
+    expect (hold.load(container(1, length, id: id), column) == :firm) == is_firm
     if is_firm {
       expect hold.stowed.last()?.tier == top
       heights[column..column + length].fill(top + 1)

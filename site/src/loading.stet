@@ -13,11 +13,17 @@ pub type Loading {
   // The player is never handed a container that has nowhere to go.
   claim if @waiting.size > 0 { @hold.has_place_for(@waiting[0]) }
   claim @bad_drops >= 0
+  claim cargo_of(@hold, @left_ashore, @waiting).all_distinct(container => container.id)
+
+spec fn cargo_of(hold: Hold, left_ashore: [Container], waiting: [Container]) -> [Container] {
+  hold.stowed.map(box => box.container) + left_ashore + waiting
+}
 
 // Where a drop came down, and whether it could stay there.
 pub data Landing { box: Stowed, fit: Fit }
 
 pub fn Loading.new(columns: Columns, tiers: Tiers, take cargo: List<Container>) -> Loading {
+  proved require cargo.all_distinct(container => container.id)
   claim result.hold.stowed.is_empty() and result.left_ashore + result.waiting == cargo
   claim result.hold.columns == columns and result.hold.tiers == tiers and result.bad_drops == 0
   claim every container in result.left_ashore { not result.hold.has_place_for(container) }
@@ -37,9 +43,7 @@ fn count_misfits(hold: Hold, queue: [Container]) -> Size {
 }
 
 // Every container, whether it's aboard, left ashore or still waiting.
-pub spec fn Loading.cargo(self) -> [Container] {
-  @hold.stowed.map(box => box.container) + @left_ashore + @waiting
-}
+pub spec fn Loading.cargo(self) -> [Container] { cargo_of(@hold, @left_ashore, @waiting) }
 
 pub fn Loading.is_finished(self) -> Bool { @waiting.is_empty() }
 

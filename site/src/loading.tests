@@ -1,6 +1,6 @@
 import ./cargo { Length }
 import ./crane { middle_of }
-import ./sketches { container, sketch }
+import ./sketches { container, queue_of, sketch }
 
 fn drop_at(edit loading: Loading, column: Int) -> Fit? {
   next = try loading.waiting.first()
@@ -8,7 +8,7 @@ fn drop_at(edit loading: Loading, column: Int) -> Fit? {
 }
 
 test "containers are loaded in the order that they arrive" {
-  var loading = Loading(4, 2, [container(3, 2), container(1, 1)])
+  var loading = Loading(4, 2, queue_of([(3, 2), (1, 1)]))
   expect drop_at(edit loading, 1) == some(:firm) and not loading.is_finished()
   expect drop_at(edit loading, 2) == some(:firm) and loading.is_finished()
   expect sketch(loading.hold) == ["..1.", ".33."]
@@ -16,18 +16,18 @@ test "containers are loaded in the order that they arrive" {
 }
 
 test "a bad drop is counted, and the same container is tried again" {
-  var loading = Loading(4, 2, [container(3, 1), container(1, 2)])
+  var loading = Loading(4, 2, queue_of([(3, 1), (1, 2)]))
   _ = drop_at(edit loading, 0)
   expect drop_at(edit loading, 0) == some(:unsupported)
-  expect loading.bad_drops == 1 and loading.waiting == [container(1, 2)]
+  expect loading.bad_drops == 1 and loading.waiting == [container(1, 2, id: 1)]
   expect drop_at(edit loading, 1) == some(:firm) and loading.bad_drops == 1
 }
 
 test "containers that have no place are left ashore, and loading goes on" {
-  var loading = Loading(4, 1, [container(1, 1), container(2, 3), container(3, 4), container(4, 2)])
+  var loading = Loading(4, 1, queue_of([(1, 1), (2, 3), (3, 4), (4, 2)]))
   _ = drop_at(edit loading, 1)
-  expect loading.left_ashore == [container(2, 3), container(3, 4)]
-  expect loading.waiting == [container(4, 2)]
+  expect loading.left_ashore == [container(2, 3, id: 1), container(3, 4, id: 2)]
+  expect loading.waiting == [container(4, 2, id: 3)]
 }
 
 test "every container is aboard, waiting or ashore, just once" (drops: [(Length, Pose)]) {

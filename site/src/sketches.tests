@@ -6,6 +6,11 @@ pub fn container(port_number: Int, length: Length, id: Int = 0) -> Container {
   Container { id, port: Port.all[port_number - 1], length }
 }
 
+// A queue with each (port, length) in turn. Ids count from 0.
+pub fn queue_of(boxes: [(Int, Length)]) -> List<Container> {
+  List.filled_by(boxes.size, id => container(boxes[id].0, boxes[id].1, id: id))
+}
+
 // A hold of 6 by 4 cells, loaded with each (port, length, column) in turn. Ids count from 0.
 pub fn hold_with(drops: [(Int, Length, Int)]) -> Hold {
   var hold = Hold(6, 4)
