@@ -2,6 +2,7 @@
 import ./blocking { Fate, fates_at, follows_the_rule }
 import ./cargo { Port }
 import ./hold { Hold, Stowed }
+import ./reckoning { lifts_due }
 
 // A call at one port. `fates` has an entry for each container that's aboard on arrival.
 pub type Call {
@@ -39,6 +40,11 @@ pub fn calls_of(hold: Hold) -> List<Call> {
     Int(call.port) == i and call.fates == fates_at(call.port, call.arriving.stowed)
   }
 
+  // However the containers settle on the way, the lifts are those that the stow owed at the start.
+  claim every call in result {
+    call.count(:lifted) == lifts_due(call.port, hold.footprints())
+  }
+
   // The ship ends its voyage empty.
   claim result[4].leaving.stowed.is_empty()
 
@@ -56,7 +62,25 @@ pub fn calls_of(hold: Hold) -> List<Call> {
       Int(container.port) >= at
     }
 
+    invariant every call in calls {
+      call.count(:lifted) == lifts_due(call.port, hold.footprints())
+    }
+
+    invariant every later: Port {
+      Int(later) < at
+        or lifts_due(later, aboard.footprints()) == lifts_due(later, hold.footprints())
+    }
+
     call = call_at(port, aboard)
+    proof reckoning.the_crew_lifts_what_is_due(port, aboard.stowed, call.fates, call.fates.size)
+    prove every later: Port {
+      if Int(later) > at {
+        lifts_due(later, call.leaving.footprints()) == lifts_due(later, aboard.footprints())
+      }
+    } by {
+      reckoning.a_delivery_leaves_later_lifts(port, later, aboard.footprints())
+    }
+
     aboard = call.leaving
     calls.push(call)
   }
@@ -68,6 +92,10 @@ pub fn count_lifts(calls: [Call]) -> Int { calls.sum(call => Int(call.count(:lif
 
 // How many times the container with this id is lifted aside.
 pub fn lifts_of(id: Int, calls: [Call]) -> Size {
+  claim result == calls.count(call => any i, box in call.arriving.stowed {
+    box.container.id == id and call.fates[i] == :lifted
+  })
+
   calls.count(call => {
     at = call.arriving.stowed.find_where(box => box.container.id == id) else return false
     call.fates[at] == :lifted
