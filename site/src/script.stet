@@ -1,5 +1,6 @@
 // The voyage as a list of beats to play, in each of which the ship sails or the crew moves one
 // container. The rules have already decided what moves, and this only puts it in order.
+import ./blocking { Fate }
 import ./cargo { Container, Port }
 import ./hold { Stowed }
 import ./layout { Spot, spot_of }
@@ -28,7 +29,29 @@ pub data Beat {
 
 pub fn script_for(calls: [Call]) -> List<Beat> { calls.flat_map(call => beats_at(call)) }
 
+// The containers that these beats move for this job, in order.
+spec fn moved(beats: [Beat], job: Job) -> [Container] {
+  beats.flat_map(beat => if beat.act is :move(move) and move.job == job {
+    [move.container]
+  } else {
+    []
+  })
+}
+
+spec fn fated(boxes: [(Stowed, Fate)], fate: Fate) -> [Container] {
+  boxes.filter(it => it.1 == fate).map(it => it.0.container)
+}
+
 fn beats_at(call: Call) -> List<Beat> {
+  // The crew is shown moving just what the rules move, once each, and putting back all it lifts.
+  spec all = with_fates(call)
+  claim is_permutation(moved(result, :lift_aside), fated(all, :lifted))
+  claim is_permutation(moved(result, :deliver), fated(all, :delivered))
+  claim moved(result, :put_back) == moved(result, :lift_aside).reversed()
+
+  // The fees that are counted up end at those on the bill.
+  claim result.last()?.lifts == some(call.count(:lifted))
+
   columns = call.arriving.columns
   var beat = Beat {
     port: call.port,
@@ -40,9 +63,15 @@ fn beats_at(call: Call) -> List<Beat> {
 
   var beats: List<Beat> = [beat]
 
-  for at in moves_from_the_top(call) {
-    box = call.arriving.stowed[at]
-    is_lift = call.fates[at] == :lifted
+  order = moves_from_the_top(call)
+  for done, (box, fate) in order {
+    invariant moved(beats, :lift_aside) == fated(order[..done], :lifted)
+    invariant moved(beats, :deliver) == fated(order[..done], :delivered)
+    invariant moved(beats, :put_back).is_empty()
+    invariant beat.parked.map(it => it.container) == moved(beats, :lift_aside)
+    invariant beat.lifts == beat.parked.size
+
+    is_lift = fate == :lifted
     to = if is_lift { shelve(beat.parked, box.container, columns) } else { lorry_spot(columns) }
     job: Job = if is_lift { :lift_aside } else { :deliver }
     beat.act = :move(Move { job, container: box.container, from: spot_of(box), to })
@@ -55,7 +84,13 @@ fn beats_at(call: Call) -> List<Beat> {
   }
 
   // The last to come out is the first to go back.
+  spec dug = beats
   while beat.parked.pop() is some(Parked { container, spot }) {
+    invariant moved(beats, :lift_aside) == moved(dug, :lift_aside)
+      and moved(beats, :deliver) == moved(dug, :deliver)
+    invariant beat.parked.map(it => it.container) + moved(beats, :put_back).reversed()
+      == moved(dug, :lift_aside)
+
     box = call.leaving.stowed.first_where(it => it.container.id == container.id)
       else panic("a lifted container stays aboard")
     beat.act = :move(Move { job: :put_back, container, from: spot, to: spot_of(box) })
@@ -67,10 +102,39 @@ fn beats_at(call: Call) -> List<Beat> {
   beats
 }
 
-// The positions of the containers that have to come out, with the highest first.
-fn moves_from_the_top(call: Call) -> List<Int> {
-  List
-    .filled_by(call.fates.size, at => Int(at))
-    .filter(at => call.fates[at] != :stays)
-    .sorted_by(at => -Int(call.arriving.stowed[at].tier))
+// The containers that have to come out, with the highest first.
+fn moves_from_the_top(call: Call) -> List<(Stowed, Fate)> {
+  spec all = with_fates(call)
+  claim every it in result { it.1 != :stays }
+  claim is_permutation(fated(result, :lifted), fated(all, :lifted))
+  claim is_permutation(fated(result, :delivered), fated(all, :delivered))
+  claim fated(result, :lifted).size == call.count(:lifted)
+
+  boxes = with_fates(call)
+  moves = boxes.filter(it => it.1 != :stays).sorted_by(it => -Int(it.0.tier))
+  proof sorting_moves_loses_none(boxes, moves, :lifted)
+  proof sorting_moves_loses_none(boxes, moves, :delivered)
+  prove fated(boxes, :lifted).size == call.count(:lifted)
+  moves
+}
+
+proof fn sorting_moves_loses_none(boxes: [(Stowed, Fate)], moves: [(Stowed, Fate)], fate: Fate) {
+  spec unsorted = boxes.filter(it => it.1 != :stays)
+
+  require is_permutation(moves, unsorted) and fate != :stays
+
+  claim is_permutation(fated(moves, fate), fated(boxes, fate))
+
+  permutation_filter(moves, unsorted, it => it.1 == fate)
+  permutation_map(
+    moves.filter(it => it.1 == fate),
+    boxes.filter(it => it.1 == fate),
+    it => it.0.container,
+  )
+}
+
+fn with_fates(call: Call) -> List<(Stowed, Fate)> {
+  claim result.map(it => it.0) == call.arriving.stowed and result.map(it => it.1) == call.fates
+
+  List.filled_by(call.fates.size, at => (call.arriving.stowed[at], call.fates[at]))
 }
