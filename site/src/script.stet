@@ -42,7 +42,13 @@ spec fn fated(boxes: [(Stowed, Fate)], fate: Fate) -> [Container] {
   boxes.filter(it => it.1 == fate).map(it => it.0.container)
 }
 
+spec fn sails_on(call: Call, container: Container) -> Bool {
+  any box in call.leaving.stowed { box.container == container }
+}
+
 fn beats_at(call: Call) -> List<Beat> {
+  claim never panics
+
   // The crew is shown moving just what the rules move, once each, and putting back all it lifts.
   spec all = with_fates(call)
   claim is_permutation(moved(result, :lift_aside), fated(all, :lifted))
@@ -70,6 +76,7 @@ fn beats_at(call: Call) -> List<Beat> {
     invariant moved(beats, :put_back).is_empty()
     invariant beat.parked.map(it => it.container) == moved(beats, :lift_aside)
     invariant beat.lifts == beat.parked.size
+    invariant every it in beat.parked { sails_on(call, it.container) }
 
     is_lift = fate == :lifted
     to = if is_lift { shelve(beat.parked, box.container, columns) } else { lorry_spot(columns) }
@@ -86,6 +93,7 @@ fn beats_at(call: Call) -> List<Beat> {
   // The last to come out is the first to go back.
   spec dug = beats
   while beat.parked.pop() is some(Parked { container, spot }) {
+    invariant every it in beat.parked { sails_on(call, it.container) }
     invariant moved(beats, :lift_aside) == moved(dug, :lift_aside)
       and moved(beats, :deliver) == moved(dug, :deliver)
     invariant beat.parked.map(it => it.container) + moved(beats, :put_back).reversed()
@@ -106,11 +114,17 @@ fn beats_at(call: Call) -> List<Beat> {
 fn moves_from_the_top(call: Call) -> List<(Stowed, Fate)> {
   spec all = with_fates(call)
   claim every it in result { it.1 != :stays }
+  claim every it in result { it.1 == :delivered or sails_on(call, it.0.container) }
   claim is_permutation(fated(result, :lifted), fated(all, :lifted))
   claim is_permutation(fated(result, :delivered), fated(all, :delivered))
   claim fated(result, :lifted).size == call.count(:lifted)
 
   boxes = with_fates(call)
+  prove every i, it in boxes { it.1 == :delivered or sails_on(call, it.0.container) } by {
+    prove it.0 == call.arriving.stowed[i] and it.1 == call.fates[i]
+    prove it.1 == :delivered or call.leaving.footprints().has(it.0.footprint())
+  }
+
   moves = boxes.filter(it => it.1 != :stays).sorted_by(it => -Int(it.0.tier))
   proof sorting_moves_loses_none(boxes, moves, :lifted)
   proof sorting_moves_loses_none(boxes, moves, :delivered)
