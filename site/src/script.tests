@@ -2,6 +2,7 @@ import ./cargo { Length }
 import ./carry { container_spot }
 import ./hold { Hold }
 import ./layout { cell_height, hanging_y, width_of }
+import ./remarks
 import ./sketches { container, hold_with }
 import ./voyage { calls_of }
 
@@ -20,6 +21,12 @@ test "the crew digs from the top, and puts things back in the opposite order" {
     == "sail, lift_aside 3, lift_aside 2, deliver 0, deliver 4, put_back 2, put_back 3, cast off"
   expect beats.map(beat => beat.lifts) == [0, 1, 2, 2, 2, 2, 2, 2]
   expect beats.map(beat => Int(beat.parked.size)) == [0, 0, 1, 2, 2, 1, 0, 0]
+}
+
+test "a port with no cargo has a call with no moves" {
+  call = calls_of(hold_with([(2, 1, 0), (3, 1, 0)]))[0]
+  expect beats_at(call).map(beat => in_words(beat)) == ["sail", "cast off"]
+  expect remarks.on_call(call) == "Redcliff: nothing to deliver."
 }
 
 fn loaded(drops: [(Port, Length, u8)]) -> Hold {
@@ -54,4 +61,32 @@ test "no container is carried through one that's in the hold" (drops: [(Port, Le
       expect not beat.aboard.any(box => touches(move.container, spot, box))
     }
   }
+}
+
+// Where each container is drawn in this beat, apart from the one that's being moved.
+fn resting_spots(beat: Beat) -> Map<Int, Spot> {
+  var spots = Map.of(beat.aboard, box => (box.container.id, spot_of(box)))
+  for parked in beat.parked { spots[parked.container.id] = parked.spot }
+  expect spots.size == beat.aboard.size + beat.parked.size
+  spots
+}
+
+test "no container jumps, vanishes or shares a place, from one beat to the next" (
+  drops: [(Port, Length, u8)],
+) {
+  hold = loaded(drops)
+  var spots = Map.of(hold.stowed, box => (box.container.id, spot_of(box)))
+  for beat in script_for(calls_of(hold)) {
+    :move(move) = beat.act else {
+      expect resting_spots(beat) == spots
+      continue
+    }
+
+    expect spots.swap_remove(move.container.id) == move.from
+    expect resting_spots(beat) == spots and not spots.values().has(move.to)
+    expect (move.to == lorry_spot(7)) == (move.container.port == beat.port)
+    if move.job != :deliver { spots[move.container.id] = move.to }
+  }
+
+  expect spots.is_empty()
 }
