@@ -1,5 +1,5 @@
 import test_tabs { css, role, wait }
-import ./player { costly_stow, fees, finish, open_game, status }
+import ./player { choose, costly_stow, fees, finish, open_game, par_stow, status }
 
 with test_tabs
 
@@ -78,4 +78,17 @@ test "the bosun's stow can be seen and sailed, and earns no record" {
   tab.click("Close")
   finish(tab, costly_stow)
   expect tab.is_visible("$300 over par")
+}
+
+test "a bill is rated against its own voyage's par" {
+  tab = open_game()
+  choose(tab, "Evening Breeze")
+  finish(tab, par_stow)
+  expect tab.texts(css("dialog hgroup :is(h2, p)"))
+    == ["You matched the bosun!", "Evening Breeze, par $100"]
+  expect tab.name_of(css("dialog .stars")) == "3 of 3 stars"
+  expect tab.is_visible("Next: The Long Haul")
+
+  tab.click("Copy result")
+  expect tab.copied()?.lines()[1] == "★★★ $100 in fees, par $100"
 }

@@ -32,6 +32,11 @@ pub fn open_game() -> BrowserTab {
   tab
 }
 
+pub fn choose(tab: BrowserTab, name: Str) {
+  tab.click("Voyages")
+  tab.click(css(".ticket", showing: name))
+}
+
 pub fn status(tab: BrowserTab) -> Text { tab.texts(css("footer [role=status]")).join("") }
 pub fn fees(tab: BrowserTab) -> Text { tab.texts(css(".fees")).join("") }
 pub fn fees_by_port(tab: BrowserTab) -> List<Text> { tab.texts(css("header li small")) }
@@ -58,7 +63,7 @@ pub fn drop_at(tab: BrowserTab, columns: [Int]) {
 //     5 4-4 1 3 .
 pub const costly_stow = [0, 1, 3, 1, 0, 4, 3, 3, 3, 0]
 
-// Loads the first route at these columns, and goes straight to its bill.
+// Loads the ship at these columns, and goes straight to its bill.
 pub fn finish(tab: BrowserTab, columns: [Int]) {
   drop_at(tab, columns)
   tab.click("Set sail")
@@ -72,3 +77,31 @@ pub fn finish(tab: BrowserTab, columns: [Int]) {
 //     1 . 3 3 2-2
 //     5 . 4-4 4 5
 pub const clean_stow = [0, 2, 0, 4, 2, 3, 2, 2, 5, 4]
+
+// A stow of Evening Breeze that matches its par of $100. The 4 on top is lifted at port 1.
+//
+//     . . . . . 4-4 1
+//     3-3 2-2-2 1-1-1
+//     3-3-3 2-2 4 5 1
+//     5 3-3 2-2 4 5-5
+pub const par_stow = [1, 3, 5, 0, 3, 0, 6, 5, 6, 7, 5, 7, 2, 0, 5]
+
+fn amount(text: Str) -> Int {
+  text.cut('$').1?.replace(",", "").to_int() else panic("that isn't an amount")
+}
+
+// Drops each container at the first firm place that the marker shows, and expects the fees to go up
+// by the marker's price.
+pub fn load_anyhow(tab: BrowserTab) {
+  while tab.count(css(".carried")) == 1 {
+    expect becomes_true(60s, () => {
+      label = tab.texts(css(".label"))
+      tab.count(css(".marker")) == 1 and label != ["No support"] and label != ["Too high"]
+    })
+
+    due = amount(fees(tab)) + tab.texts(css(".label")).sum(label => amount(label))
+    tab.press("space")
+    wait(1s)
+    expect amount(fees(tab)) == due
+  }
+}

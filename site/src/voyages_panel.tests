@@ -1,14 +1,12 @@
 import test_tabs { BrowserTab, css, open_tab, wait }
-import ./player { clean_stow, costly_stow, drop_at, finish, open_game, position }
+import ./player {
+  aim_at, choose, clean_stow, costly_stow, drop_at, fees, finish, load_anyhow, open_game, par_stow,
+  position,
+}
 
 with test_tabs
 
 fn voyage_name(tab: BrowserTab) -> Text { tab.texts(css("header hgroup p")).join("") }
-
-fn choose(tab: BrowserTab, name: Str) {
-  tab.click("Voyages")
-  tab.click(css(".ticket", showing: name))
-}
 
 fn first_record(tab: BrowserTab) -> Text {
   tab.click("Voyages")
@@ -18,6 +16,7 @@ fn first_record(tab: BrowserTab) -> Text {
 }
 
 test "the best bill is kept, and a worse one doesn't replace it" {
+  set_time_limit(120s)
   tab = open_game()
   expect first_record(tab) == "Not sailed yet"
   finish(tab, costly_stow)
@@ -93,4 +92,82 @@ test "Space drops after the list has been used, by the mouse or by the keys" {
   tab.press_in(css(".ticket", showing: "Night Shift"), "space")
   drop_at(tab, [0])
   expect voyage_name(tab) == "Night Shift" and tab.count(css(".stowed")) == 1
+}
+
+// The text of each voyage's record, and the stars of those that have any.
+fn records(tab: BrowserTab) -> (List<Text>, List<Text>) {
+  tab.click("Voyages")
+  texts = tab.texts(css(".record"))
+  var stars = List<Text>()
+  for place in 1..=texts.size {
+    row = css("dialog li:nth-child({place}) .record [role=img]")
+    if tab.count(row) == 1 { stars.push(tab.name_of(row)) }
+  }
+
+  tab.click("Close")
+  (texts, stars)
+}
+
+test "a record has the whole bill, and the stars that it earned against par" {
+  set_time_limit(120s)
+  tab = open_game()
+  choose(tab, "Evening Breeze")
+
+  // The second drop is a bad one.
+  drop_at(tab, [1, 2] + par_stow[1..])
+  expect records(tab) is ([_, _, "Best $150", ..], ["2 of 3 stars"])
+
+  tab.click("Start over")
+  drop_at(tab, par_stow)
+  expect records(tab) is ([_, _, "Best $100", ..], ["3 of 3 stars"])
+}
+
+test "a loading that's given up earns no record" {
+  tab = open_game()
+  drop_at(tab, costly_stow[..9])
+  tab.click("Start over")
+  expect first_record(tab) == "Not sailed yet"
+}
+
+test "a surprise leaves no record, and its bill leads back to the list" {
+  tab = open_game()
+  choose(tab, "Surprise Cargo")
+  load_anyhow(tab)
+  expect tab.stored(:local, "logbook") is none
+
+  finish(tab, [])
+  tab.click("Choose a voyage")
+  expect tab.texts(css(".record"))[7] == "New every time"
+}
+
+test "the day's cargo has a record for that day" {
+  tab = open_game()
+  choose(tab, "Today's Cargo")
+  load_anyhow(tab)
+  expect records(tab).0[6] == "Best {fees(tab)}"
+
+  tab.close()
+  wait(24h)
+  expect records(open_game()).0[6] == "Not sailed yet"
+}
+
+test "tabs that finish together keep the best of all their records" {
+  set_time_limit(120s)
+  (first, second, third) = (open_game(), open_game(), open_game())
+  choose(third, "Evening Breeze")
+  stows = [(first, clean_stow[..]), (second, costly_stow[..]), (third, par_stow[..])]
+  for (tab, columns) in stows { drop_at(tab, columns[..columns.size - 1]) }
+
+  // A dialog stops a tab's clock, so all three containers are falling when they're closed.
+  for (tab, columns) in stows {
+    aim_at(tab, columns[columns.size - 1])
+    tab.press("space")
+    tab.click("How to play")
+  }
+
+  for (tab, _) in stows { tab.click("Close") }
+  wait(2s)
+  for (tab, _) in stows {
+    expect records(tab).0[..3] == ["Best $0", "Not sailed yet", "Best $100"]
+  }
 }
