@@ -33,6 +33,10 @@ pub live bill = bill_for(@loading)
 live bosuns_stow = bosun.stow(@charter.start_loading())
 pub live par = bill_for(@bosuns_stow).total()
 
+// A container that's falling lands where it's shown to, and she only sails once she's loaded.
+tested claim if @hook is :dropping(fall, _) { @loading.preview(fall.pose) == fall.landing }
+tested claim if playback.has_sailed { @loading.is_finished() }
+
 // How long the crane has been running.
 pub var seconds = 0.0
 
