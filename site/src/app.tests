@@ -1,5 +1,5 @@
-import test_tabs { css, open_tab, role, wait }
-import ./player { aim_at, cell_of, costly_stow, drop_at, open_game, position }
+import test_tabs { becomes_true, css, open_tab, role, wait }
+import ./player { aim_at, cell_of, choose, costly_stow, drop_at, open_game, position }
 
 with test_tabs
 
@@ -43,6 +43,31 @@ test "holding Space down drops only one container" {
   tab.key_repeat("space")
   wait(2s)
   expect tab.count(css(".stowed")) == 1 and tab.texts(css(".carried")) == ["4"]
+}
+
+test "the other mouse button drops nothing" {
+  tab = open_game()
+  tab.right_click(each(role(:img, "The ship"), "Drop"))
+  wait(1s)
+  expect tab.count(css(".stowed")) == 0
+}
+
+test "the crane reaches both ends of the widest hold" {
+  tab = open_game()
+  choose(tab, "Gale Warning")
+  expect becomes_true(20s, () => position(tab, css(".trolley")).0 > 11.0 * 60.0)
+  expect becomes_true(20s, () => position(tab, css(".trolley")).0 < 60.0)
+}
+
+test "the crane waits while its tab is hidden" {
+  tab = open_tab("/")
+  wait(100ms)
+  before = position(tab, css(".trolley")).0
+  tab.hide()
+  wait(2s)
+  tab.show()
+  wait(50ms)
+  expect before < position(tab, css(".trolley")).0 < before + 20.0
 }
 
 test "the hold and the buttons fit the screens of phones, tablets and laptops" {

@@ -1,5 +1,5 @@
 import test_tabs { css, wait }
-import ./player { aim_at, costly_stow, drop_at, fees, fees_by_port, open_game, status }
+import ./player { aim_at, costly_stow, drop_at, fees, fees_by_port, open_game, position, status }
 
 with test_tabs
 
@@ -61,4 +61,32 @@ test "a container that will be lifted twice is tagged with both fees" {
   tab = open_game()
   drop_at(tab, costly_stow)
   expect tab.texts(css(".tag")) == ["$100", "$200"]
+
+  // A tag is at its container's top right corner.
+  expect position(tab, css(".tag", text: "$100")) == (300.0, -88.0)
+  expect position(tab, css(".tag", text: "$200")) == (240.0, -176.0)
+}
+
+test "a drop that will be in the way at two ports is told with both fees" {
+  tab = open_game()
+  drop_at(tab, costly_stow[..9])
+  expect status(tab) == "That one will be in the way at 2 ports: $200."
+}
+
+test "a drop over the top of the hold costs $50 each time, and isn't stowed" {
+  tab = open_game()
+  drop_at(tab, [0, 2, 0, 0, 0])
+  expect fees(tab) == "$200"
+  drop_at(tab, [0, 0])
+  expect status(tab) == "That's over the top of the hold. Taking it back costs $50."
+  expect fees(tab) == "$300" and tab.count(css(".stowed")) == 5
+}
+
+test "a click that's made without a pointer, as by a screen reader, drops a container" {
+  tab = open_game()
+
+  // A click's detail is how many times the pointer was pressed.
+  tab.fire_event("Drop", "click", detail: "0")
+  wait(1s)
+  expect tab.count(css(".stowed")) == 1
 }

@@ -1,7 +1,7 @@
 // The first route's cargo, as (port, length), is
 // (5, 1), (4, 2), (1, 1), (4, 1), (3, 1), (3, 1), (2, 2), (1, 2), (5, 1) and (2, 2).
 import test_tabs { css, wait }
-import ./player { aim_at, cell_of, drop_at, number, open_game }
+import ./player { aim_at, cell_of, drop_at, fees, number, open_game }
 
 with test_tabs
 
@@ -61,4 +61,29 @@ test "a drop on long containers traps deliveries in other columns too" {
 
   // The 5 would be lifted for the 1s, the 2 and the 3. One of the 1s is in another column.
   expect tab.texts(css(".label")) == ["+$300"] and tab.count(css(".trapped")) == 4
+}
+
+test "the price of a drop that strands containers includes its own lifts" {
+  tab = open_game()
+  drop_at(tab, [3, 1, 1, 3, 5])
+
+  // The 3 goes on the 1, and leaves the columns 0, 3, 1, 2, 0 and 1 high.
+  aim_at(tab, 1)
+  expect tab.texts(css(".label")) == ["Strands 2: +$900"] and tab.count(css(".bad > .marker")) == 1
+  drop_at(tab, [1])
+  expect fees(tab) == "$900"
+}
+
+test "the marker's color says whether a drop is free, costly or bad" {
+  tab = open_game()
+  drop_at(tab, [0, 2, 0, 0, 0])
+  for (column, tone) in [(0, "bad"), (2, "free")] {
+    aim_at(tab, column)
+    expect tab.count(css(".{tone} > .marker")) == 1
+  }
+
+  tab.click("Start over")
+  drop_at(tab, [0, 1, 3])
+  aim_at(tab, 3)
+  expect tab.texts(css(".label")) == ["+$100"] and tab.count(css(".costly > .marker")) == 1
 }

@@ -33,6 +33,13 @@ test "the keys open the dialogs, and nothing is dropped while one is open" {
   tab.press("space")
   wait(2s)
   expect tab.count(css(".stowed")) == 0
+
+  // The clock stops for a dialog, so a drop that had got through would land after it's closed.
+  tab.press("?")
+  tab.press_in("Run the crane at half speed", "space")
+  tab.press("escape")
+  wait(2s)
+  expect tab.count(role(:dialog)) == 0 and tab.count(css(".stowed")) == 0
 }
 
 test "the slow crane takes twice as long, and is remembered" {
