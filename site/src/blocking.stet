@@ -37,10 +37,6 @@ pub proof fn no_crew_moves_less(stowed: [Stowed], fates: [Fate], port: Port, tak
   }
 
   claim every i, box in stowed { fates[i] == :stays or taken.has(box) }
-
-  prove every at in 0..=stowed.size {
-    every i in 0..at { fates[i] == :stays or taken.has(stowed[i]) }
-  }
 }
 
 // What happens to each container at this port.

@@ -216,7 +216,7 @@ pub fn Hold.unload(edit self, port: Port) {
   @stowed = aboard
 }
 
-// A container can go on top of these.
+// Whether `box` is on top of these, has settled, and is propped only if it has to be.
 spec fn rests_on(stowed: [Stowed], box: Stowed) -> Bool {
   (every other in stowed {
     if box.shares_column(other) { other.tier < box.tier }
@@ -225,6 +225,7 @@ spec fn rests_on(stowed: [Stowed], box: Stowed) -> Bool {
     and box.is_propped != stands_firm(stowed, box)
 }
 
+// The hold's claims about how its containers stand, for a list that's still being built.
 spec fn is_sound(stowed: [Stowed]) -> Bool {
   opaque
 
@@ -236,12 +237,9 @@ spec fn is_sound(stowed: [Stowed]) -> Bool {
 proof fn stacking_is_sound(stowed: [Stowed], box: Stowed) {
   require is_sound(stowed) and rests_on(stowed, box)
   claim is_sound(stowed + [box])
-
-  prove every other in stowed + [box] {
-    stands_firm(stowed + [box], other) == stands_firm(stowed, other)
-  }
 }
 
+// How a container stands depends only on what's under it.
 proof fn same_ground(before: [Stowed], after: [Stowed], box: Stowed) {
   require every other in before {
     if covers(box, other) { after.has(other) }

@@ -38,7 +38,6 @@ pub spec fn ports_blocked(top: Footprint, stow: [Footprint]) -> Int {
 pub proof fn a_drop_adds_its_own_lifts(top: Footprint, stow: [Footprint]) {
   claim all_lifts_due(stow + [top]) == all_lifts_due(stow) + ports_blocked(top, stow)
 
-  prove (stow + [top])[..stow.size] == stow
   prove every port in Port.all {
     lifts_due(port, stow + [top])
       == lifts_due(port, stow) + Int(blocks(top, port, dug_at(port, stow)))
@@ -73,6 +72,7 @@ pub proof fn the_crew_lifts_what_is_due(port: Port, stowed: [Stowed], fates: [Fa
   if count > 0 { the_crew_lifts_what_is_due(port, stowed, fates, count - 1) }
 }
 
+// If no container is over one for an earlier port, all that comes out is being delivered.
 pub proof fn a_stow_in_order_owes_nothing(port: Port, stow: [Footprint]) {
   require every later in 0..stow.size {
     every earlier in 0..later {

@@ -38,10 +38,12 @@ spec fn moved(beats: [Beat], job: Job) -> [Container] {
   })
 }
 
+// The containers among these that have this fate.
 spec fn fated(boxes: [(Stowed, Fate)], fate: Fate) -> [Container] {
   boxes.filter(it => it.1 == fate).map(it => it.0.container)
 }
 
+// Whether this container is still aboard when the ship leaves.
 spec fn sails_on(call: Call, container: Container) -> Bool {
   any box in call.leaving.stowed { box.container == container }
 }
@@ -122,14 +124,23 @@ fn moves_from_the_top(call: Call) -> List<(Stowed, Fate)> {
   boxes = with_fates(call)
   prove every i, it in boxes { it.1 == :delivered or sails_on(call, it.0.container) } by {
     prove it.0 == call.arriving.stowed[i] and it.1 == call.fates[i]
-    prove it.1 == :delivered or call.leaving.footprints().has(it.0.footprint())
   }
 
   moves = boxes.filter(it => it.1 != :stays).sorted_by(it => -Int(it.0.tier))
+
+  // Leaving out those that stay, and sorting the rest, loses no lift and no delivery.
   proof sorting_moves_loses_none(boxes, moves, :lifted)
   proof sorting_moves_loses_none(boxes, moves, :delivered)
-  prove fated(boxes, :lifted).size == call.count(:lifted)
+
+  // There's one of these for each lift on the bill.
+  proof fated_counts_fates(boxes, :lifted)
   moves
+}
+
+fn with_fates(call: Call) -> List<(Stowed, Fate)> {
+  claim result.map(it => it.0) == call.arriving.stowed and result.map(it => it.1) == call.fates
+
+  List.filled_by(call.fates.size, at => (call.arriving.stowed[at], call.fates[at]))
 }
 
 proof fn sorting_moves_loses_none(boxes: [(Stowed, Fate)], moves: [(Stowed, Fate)], fate: Fate) {
@@ -139,6 +150,7 @@ proof fn sorting_moves_loses_none(boxes: [(Stowed, Fate)], moves: [(Stowed, Fate
 
   claim is_permutation(fated(moves, fate), fated(boxes, fate))
 
+  // The two lists stay permutations of each other through each half of `fated`.
   permutation_filter(moves, unsorted, it => it.1 == fate)
   permutation_map(
     moves.filter(it => it.1 == fate),
@@ -147,8 +159,6 @@ proof fn sorting_moves_loses_none(boxes: [(Stowed, Fate)], moves: [(Stowed, Fate
   )
 }
 
-fn with_fates(call: Call) -> List<(Stowed, Fate)> {
-  claim result.map(it => it.0) == call.arriving.stowed and result.map(it => it.1) == call.fates
-
-  List.filled_by(call.fates.size, at => (call.arriving.stowed[at], call.fates[at]))
+proof fn fated_counts_fates(boxes: [(Stowed, Fate)], fate: Fate) {
+  claim fated(boxes, fate).size == boxes.map(it => it.1).count(it => it == fate)
 }
