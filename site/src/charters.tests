@@ -49,3 +49,9 @@ test "within half a minute, the crane offers every column for a third of a secon
     }
   }
 }
+
+test "the bosun finishes any surprise or daily cargo without a bad drop" (seed: i32) {
+  charter = surprise(Int(seed))
+  bosuns = bosun.stow(charter.start_loading())
+  expect bosuns.is_finished() and bosuns.bad_drops == 0
+}
