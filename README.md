@@ -26,24 +26,32 @@ The browser keeps your best bills and your settings. A game in progress is lost 
 
 ## What's proved
 
-These hold for every hold, cargo and drop, in any call that doesn't panic.
+These hold for every hold, cargo and drop, in any call that doesn't panic. They're about the rules' values, and no proof says what the page draws.
 
-- **The hold** (hold.stet). Every container is inside it, and no cell is filled twice, during loading and after each port. A drop is accepted exactly when it's low enough and both ends are supported. Later, each container is either still supported or marked as propped.
-- **The landing** (crane.stet). A container goes to the column nearest its aim, and one that hangs still goes straight down. More position, swing or speed to the right never lands it further left. The aim's exact formula and the crane's motion are only tested.
-- **Loading** (loading.stet). A drop does what its preview said. The container on the crane always has somewhere to go, and only one that has nowhere is left ashore.
-- **Blocking** (blocking.stet). A container is lifted exactly when it isn't for this port and is over one that's delivered or lifted. Nothing is pulled from under a container that stays.
-- **The voyage** (hold.stet, voyage.stet). The five ports come in order, and each takes its own containers and no others. Those that weren't in the way don't move, and the ship ends empty.
-- **Records** (logbook.stet). Entering a bill never loses a record or makes one worse.
+- **The hold** (hold.stet). Every container is inside it, rests on the floor or on another, and has an id of its own. No cell is filled twice, during loading or after any port. A drop is accepted exactly when it's low enough and both ends are supported, and a container is marked as propped exactly when an end has no support.
+- **The landing** (crane.stet). The aim is the trolley's position, plus the swing, plus 0.3 seconds of their speed, to a thousandth of a cell. A container goes to the column nearest its aim. The proof starts from those three numbers, and working them out from the time is only tested.
+- **Loading** (loading.stet, charters.stet). A drop does what its preview said, and a bad one only adds to the count of bad drops. No container is lost or repeated, and the queue keeps its order. Some pose of the crane always gives the next container a firm place, and only one that has none is left ashore. That the crane ever reaches such a pose is only tested.
+- **Blocking** (blocking.stet). A container is lifted exactly when it isn't for this port and is over one that's delivered or lifted. Nothing is pulled from under a container that stays, and no crew could get a port's deliveries out of the same hold with fewer lifts.
+- **The voyage** (voyage.stet). The five ports come in order, and each takes its own containers and no others. Those that weren't in the way don't move. Those that were go back into their own columns, in their old order, as low as they can. The ship ends empty.
+- **The bill** (bill.stet, reckoning.stet). It's $100 for each of the voyage's lifts, $50 for each bad drop and $400 for each container left ashore. There are no lifts if no container is over one for an earlier port.
+- **The marker's price** (forecast.stet). It's what the drop then adds to the bill, from any pose that lands there. A firm drop adds $100 for each port at which that container is in the way, and $400 for each that it strands, so no drop lowers the bill. Which containers the marker outlines is only tested.
+- **Each port's script** (script.stet). It lifts aside and delivers just the containers that the rules do, once each, and puts back those that it lifted, last first. Its count of lifts ends at the bill's, and making it never panics. The order in which they come out, and where they're carried, are only tested.
+- **Stars and records** (rating.stet, logbook.stet). The stars are as the rules say, for a given bill and par. An entry is kept, with its own stars, exactly when it's the first for its voyage or has a lower bill, and no other record changes. That the page enters the right bill and stars, under the right voyage, is only tested.
 
 ## What's only tested
 
-- Adding up the bill, the marker's prices and outlines, and the bosun's search.
-- That lifted containers go back into the same columns.
-- That the animation follows the rules, and that the crew never carries a container through one in the hold.
-- That the crane gives a fair chance at every column: a third of a second within half a minute, from each of four starting times.
-- All that the page shows and does, including its keys, touch, saving and six sizes of screen.
+- The crane's motion, and that it gives a fair chance at every column: a third of a second within half a minute, from each of four starting times.
+- The bosun's search: that it finishes with no bad drop, and each route's par.
+- That the marker outlines just the deliveries that a drop would trap.
+- That in the voyage no container jumps or vanishes, and none is carried through one in the hold.
+- That a falling container is headed for the place that the rules give, and that the ship sails only when she's loaded. These are `tested claim`s in game.stet, which the page tests check after each event.
+- All that the page shows and does, including its figures, keys, touch, saving, several tabs and six sizes of screen.
 
-Loading and blocking are also compared with plain models, on generated holds. The sounds are run in tests, but nothing checks how they sound.
+model.tests also plays whole games, in holds of every size, beside a plain grid of cells that shares no code with the rules. The sounds are run in tests, but nothing checks how they sound.
+
+## What's checked as it runs
+
+A drop's column has to be inside the hold, and the bosun has to start from an empty one. Indexes and sums that the compiler couldn't prove safe are checked too. A check that fails is a panic.
 
 ## The code
 
@@ -52,6 +60,7 @@ It's all in site/src.
 | Files | What they have |
 |-|-|
 | cargo, hold, blocking, crane, loading, voyage, bill | The rules |
+| reckoning | What a stow owes, worked out another way for the proofs |
 | charters, bosun, rating, logbook, forecast, remarks | The voyages, par, records, and what's said about them |
 | layout, fall, script, carry, yard | Where things are drawn, and how they move |
 | game, playback, controls, panels, saved, sound | The state |
