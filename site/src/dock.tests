@@ -57,6 +57,15 @@ test "containers that have no place are left ashore at $400 each" {
   expect fees(tab) == "$800"
 }
 
+test "a drop that's in the way and strands others is told with both fees" {
+  tab = open_game()
+
+  // The 3 goes on the 1, and leaves no place for the next two.
+  drop_at(tab, [3, 1, 1, 3, 5, 1])
+  expect fees(tab) == "$900"
+  expect status(tab) == "In the way at 1 port: $100. It leaves 2 containers ashore: $800."
+}
+
 test "a container that will be lifted twice is tagged with both fees" {
   tab = open_game()
   drop_at(tab, costly_stow)
