@@ -1,0 +1,28 @@
+import random
+import ./bill { bill_for }
+import ./charters { Route }
+import ./crane { Pose }
+
+// The sum of the dollar amounts in a remark.
+fn dollars_told(remark: Str) -> Int {
+  remark.words().list().filter(word => word.starts_with("$")).sum(word => {
+    word[1..].replace(",", "").replace(".", "").to_int() else panic("that isn't an amount")
+  })
+}
+
+test "the fees that are told add up to the bill, drop by drop and port by port" (
+  route: Route,
+  seed: u32,
+) {
+  var rng = random.new(Int(seed)), loading = route.charter().start_loading()
+  while not loading.is_finished() {
+    before = copy loading
+    pose = Pose { trolley: rng.below(route.columns * 1000), swing: 0, velocity: 0 }
+    landing = loading.release(pose) else panic("a container is waiting")
+    expect dollars_told(on_drop(landing, before, loading))
+      == bill_for(loading).total() - bill_for(before).total()
+  }
+
+  expect calls_of(loading.hold).sum(call => dollars_told(on_call(call)))
+    == 100 * bill_for(loading).lifts
+}
