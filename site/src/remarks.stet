@@ -7,26 +7,27 @@ pub const opening = "Tap or press Space to drop. Low numbers leave first, so kee
 
 // `before` and `after` are the loading on each side of this drop.
 pub fn on_drop(landing: Landing, before: Loading, after: Loading) -> Text {
-  stranded = after.left_ashore.size - before.left_ashore.size
-  remark = if stranded == 0 {
-    on_landing(landing, after)
-  } else {
-    "That leaves {stranded.with_noun("container")} ashore with no place: {dollars(stranded * ashore_fee)}."
+  retrieval = "Taking it back costs {dollars(bad_drop_fee)}."
+  remark = match landing.fit {
+    :unsupported => "Both ends need support. {retrieval}"
+    :too_high => "That's over the top of the hold. {retrieval}"
+    :firm => on_stow(
+      lifts_of(landing.box.container.id, calls_of(after.hold)),
+      after.left_ashore.size - before.left_ashore.size,
+    )
   }
 
   if after.is_finished() { "{remark} She's ready to sail." } else { remark }
 }
 
-fn on_landing(landing: Landing, after: Loading) -> Text {
-  retrieval = "Taking it back costs {dollars(bad_drop_fee)}."
-  match landing.fit {
-    :unsupported => "Both ends need support. {retrieval}"
-    :too_high => "That's over the top of the hold. {retrieval}"
-    :firm => {
-      lifts = lifts_of(landing.box.container.id, calls_of(after.hold))
-      if lifts == 0 { return "A clean stow." }
-      "That one will be in the way at {lifts.with_noun("port")}: {dollars(lifts * lift_fee)}."
-    }
+fn on_stow(lifts: Int, stranded: Int) -> Text {
+  in_the_way = "at {lifts.with_noun("port")}: {dollars(lifts * lift_fee)}."
+  (containers, fee) = (stranded.with_noun("container"), dollars(stranded * ashore_fee))
+  match (lifts, stranded) {
+    (0, 0) => "A clean stow."
+    (_, 0) => "That one will be in the way {in_the_way}"
+    (0, _) => "That leaves {containers} ashore with no place: {fee}."
+    else => "In the way {in_the_way} It leaves {containers} ashore: {fee}."
   }
 }
 
