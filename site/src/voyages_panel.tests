@@ -171,3 +171,11 @@ test "tabs that finish together keep the best of all their records" {
     expect records(tab).0[..3] == ["Best $0", "Not sailed yet", "Best $100"]
   }
 }
+
+test "a double click on a voyage starts it, and drops nothing" {
+  tab = open_game()
+  tab.click("Voyages")
+  tab.double_click(css(".ticket", showing: "Night Shift"))
+  wait(2s)
+  expect voyage_name(tab) == "Night Shift" and tab.count(css(".stowed")) == 0
+}
