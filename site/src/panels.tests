@@ -1,0 +1,68 @@
+import test_tabs { BrowserTab, css, role, wait }
+import ./player { costly_stow, fees, finish, open_game }
+
+with test_tabs
+
+// Double-clicks near the foot of a button, which on a phone may be over the Drop button.
+fn double_click_drops_nothing(tab: BrowserTab, target: Str) {
+  wait(1s)
+  tab.hover(target)
+  box = tab.bounding_box(target)
+  tab.point_at(target, box.width / 2.0, box.height - 10.0)
+  tab.double_click(target)
+  wait(1s)
+  expect tab.count(role(:dialog)) == 0 and tab.count(css(".stowed")) == 0 and fees(tab) == "$0"
+}
+
+test "a double click that closes a dialog drops nothing, whatever is behind it" {
+  set_time_limit(120s)
+  tab = open_game()
+  (width, height) = each((1280, 800), (390, 780))
+  tab.resize(width, height)
+  for opener in ["How to play", "Voyages"] {
+    tab.click(opener)
+    double_click_drops_nothing(tab, "Close")
+  }
+
+  for place in reverse 1..=8 {
+    tab.click("Voyages")
+    double_click_drops_nothing(tab, css("dialog li:nth-child({place}) button"))
+  }
+
+  for choice in ["Try again", "Next: Building Bridges"] {
+    finish(tab, costly_stow)
+    double_click_drops_nothing(tab, choice)
+  }
+}
+
+test "a finger drops nothing just after a dialog has closed, and drops again in half a second" {
+  set_time_limit(120s)
+  tab = open_game()
+  target = each(role(:img, "The ship"), "Drop")
+  tab.tap("How to play")
+  wait(1s)
+  tab.tap("Close")
+  wait(300ms)
+  tab.tap(target)
+  wait(250ms)
+
+  // There's a marker for as long as the crane is holding the container.
+  expect tab.count(css(".marker")) == 1 and tab.count(css(".stowed")) == 0
+  tab.tap(target)
+  wait(1s)
+  expect tab.count(css(".stowed")) == 1
+}
+
+test "Space drops at once after a dialog has closed, and so does a click after starting over" {
+  tab = open_game()
+  tab.click("How to play")
+  tab.click("Close")
+  tab.press("space")
+  wait(1s)
+  expect tab.count(css(".stowed")) == 1
+
+  tab.press("r")
+  tab.click(role(:img, "The ship"))
+  wait(1s)
+  expect tab.texts(css(".stowed")) == ["5"]
+}
