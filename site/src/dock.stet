@@ -66,11 +66,10 @@ view Waiting(container: Container) {
   </li>
 }
 
-// A click comes too late for a game of timing, so a pointer drops as it goes down. That leaves the
-// clicks that are made without one, as by a screen reader.
+// A pointer drops as it goes down, which leaves the clicks made without one, as by a screen reader.
 view DropButton() {
   <MainButton
-    on.pointerdown={if event.button == 0 { game.drop() }}
+    on.pointerdown={controls.drop_by_pointer(event)}
     on.click={if event.click_count == 0 { game.drop() }}
   />
 }

@@ -5,8 +5,24 @@ pub type Panel = bill | voyages | help
 
 pub var current: Panel? = none
 
+// This is true for as long as a double click may take.
+pub var has_just_closed = false
+
 pub fn open(panel: Panel) { @current = panel }
-pub fn close() { @current = none }
+
+pub fn close() {
+  if @current is none { return }
+  @current = none
+  note_closing()
+}
+
+action note_closing() {
+  restart if running
+
+  @has_just_closed = true
+  await sleep(500ms)
+  @has_just_closed = false
+}
 
 pub view PanelTitle(children: view()) {
   <header>

@@ -1,5 +1,6 @@
 // The picture of the game, from the back to the front. The ship stays put, and the world slides by.
 import ./cargo { Port }
+import ./controls
 import ./game
 import ./gantry { Gantry }
 import ./harbors { Coast, Quay }
@@ -43,7 +44,7 @@ pub view Stage() {
     viewBox={view_box()}
     role="img"
     aria-label="The ship"
-    on.pointerdown={if event.button == 0 { game.drop() }}
+    on.pointerdown={controls.drop_by_pointer(event)}
   >
     <Sky distance={@distance}/>
     <Shore/>
