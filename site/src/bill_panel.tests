@@ -92,3 +92,14 @@ test "a bill is rated against its own voyage's par" {
   tab.click("Copy result")
   expect tab.copied()?.lines()[1] == "★★★ $100 in fees, par $100"
 }
+
+test "Space that's held on See the bill leaves the bill open" {
+  tab = open_game()
+  finish(tab, costly_stow)
+  tab.press("escape")
+  tab.key_down("space")
+  wait(600ms)
+  tab.key_repeat("space")
+  tab.key_up("space")
+  expect tab.texts(css("dialog h2")) == ["$300 over par"]
+}

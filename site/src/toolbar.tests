@@ -60,3 +60,11 @@ test "muting is remembered" {
   tab.reload()
   expect tab.attribute("Mute", "aria-pressed") == "true"
 }
+
+test "M that's held mutes or unmutes just once" {
+  tab = open_game()
+  tab.key_down("m")
+  tab.key_repeat("m")
+  tab.key_up("m")
+  expect tab.attribute("Mute", "aria-pressed") == "false"
+}
