@@ -17,7 +17,9 @@ view Page() {
 
   <main
     class="game dark"
-    on.keydown={if @keys.press(event, commands) is some(order) { carry_out(order) }}
+    on.keydown={
+      if @keys.press(event, commands) is some(order) and not event.repeat { carry_out(order) }
+    }
     on.keydown.space.prevent={if not event.repeat { controls.take_step() }}
   >
     <TopBar/>

@@ -1,12 +1,11 @@
 // The bill, which is shown when the voyage ends.
 import fields
 import extra/data_table
-import widgets/dialog
 import widgets/toasts
 import ./bill { Bill, ashore_fee, bad_drop_fee, dollars, lift_fee }
 import ./controls
 import ./game
-import ./panels
+import ./panels { PanelDialog }
 import ./rating { postcard, stars_for, verdict }
 import ./stars { StarRow }
 import ./voyage { Call }
@@ -31,7 +30,7 @@ fn line(item: Str, count: Int, fee_each: Int) -> Line {
 pub view BillPanel() {
   live total = game.bill.total()
 
-  <dialog.Dialog aria-label="The bill" class="bill" on.close={panels.close()}>
+  <PanelDialog aria-label="The bill" class="bill">
     <hgroup>
       if game.is_bosuns {
         <h2>"The bosun's bill"</h2>
@@ -44,7 +43,7 @@ pub view BillPanel() {
     <Lines/>
     <p class="total"><span>"Total"</span> <span>{dollars(@total)}</span></p>
     <Choices/>
-  </dialog.Dialog>
+  </PanelDialog>
 }
 
 view Choices() {

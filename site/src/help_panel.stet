@@ -1,18 +1,17 @@
 // How to play.
-import widgets/dialog
 import widgets/shortcuts
 import ./bill { ashore_fee, bad_drop_fee, dollars, lift_fee }
 import ./cargo { Container, Length, Port }
 import ./containers { Crate }
 import ./hold { Stowed, lowered }
 import ./layout { spot_of }
-import ./panels { PanelTitle }
+import ./panels { PanelDialog, PanelTitle }
 import ./rating { near_par }
 import ./saved
 import ./toolbar { commands }
 
 pub view HelpPanel() {
-  <dialog.Dialog aria-label="How to play" class="help" on.close={panels.close()}>
+  <PanelDialog aria-label="How to play" class="help">
     <PanelTitle>"How to play"</PanelTitle>
     <p>
       "Press Space, or tap the picture, to drop a container. It keeps some of its swing, and "
@@ -57,7 +56,7 @@ pub view HelpPanel() {
       </label>
       <shortcuts.Sheet commands={commands}/>
     </div>
-  </dialog.Dialog>
+  </PanelDialog>
 }
 
 // Each drop is a port, a length and a column.

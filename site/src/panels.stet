@@ -1,5 +1,6 @@
 // Which dialog is open. The game's clock stops while one is.
 import icons { Icon }
+import widgets/dialog
 
 pub type Panel = bill | voyages | help
 
@@ -22,6 +23,17 @@ action note_closing() {
   @has_just_closed = true
   await sleep(500ms)
   @has_just_closed = false
+}
+
+// Space may still be down from before this opened, and its repeats would press the focused button.
+pub view PanelDialog(children: view(), ...dialog) {
+  <dialog.Dialog
+    on.close={close()}
+    on.keydown={if event.repeat and event.key == " " { event.prevent_default() }}
+    ...
+  >
+    children()
+  </dialog.Dialog>
 }
 
 pub view PanelTitle(children: view()) {

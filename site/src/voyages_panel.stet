@@ -1,12 +1,11 @@
 // The list of voyages to choose from.
 import locale
 import time
-import widgets/dialog
 import ./bill { dollars }
 import ./charters { Charter, Route, daily, surprise }
 import ./controls
 import ./game
-import ./panels { PanelTitle }
+import ./panels { PanelDialog, PanelTitle }
 import ./saved
 import ./stars { StarRow }
 
@@ -14,14 +13,14 @@ pub view VoyagesPanel() {
   var today = locale.local_date(Clock.now()) else time.date(Clock.now())
   var seed = Random.below(1_000_000_000)
 
-  <dialog.Dialog aria-label="Voyages" class="voyages" on.close={panels.close()}>
+  <PanelDialog aria-label="Voyages" class="voyages">
     <PanelTitle>"Voyages"</PanelTitle>
     <ul>
       for route in Route.all { <Ticket charter={route.charter()} name={route.title}/> }
       <Ticket charter={daily(@today)} name="Today's Cargo"/>
       <Ticket charter={surprise(@seed)} name="Surprise Cargo"/>
     </ul>
-  </dialog.Dialog>
+  </PanelDialog>
 }
 
 view Ticket(charter: Charter, name: Str) {
