@@ -3,10 +3,11 @@ import ./blocking { covers, fates_at }
 import ./cargo { Container, Port, max_length }
 
 pub const max_columns = 12
+const max_tiers = 6
 
 pub type Columns = Int where max_length <= it <= max_columns
 pub type Column = Int where 0 <= it < max_columns
-pub type Tiers = Int where 1 <= it <= 6
+pub type Tiers = Int where 1 <= it <= max_tiers
 
 // A container in its place. `column` is that of its left end. It's propped if the crew has put
 // timber under it, in place of cargo that has been delivered.
@@ -60,6 +61,7 @@ pub fn is_supported(stowed: [Stowed], box: Stowed) -> Bool {
 
 // Where a container stops if it's lowered at `column`: on the highest thing that's under it.
 pub fn lowered(stowed: [Stowed], container: Container, column: Column) -> Stowed {
+  require every other in stowed { other.tier < max_tiers }
   claim result.container == container and result.column == column and not result.is_propped
   claim every other in stowed {
     if result.shares_column(other) { other.tier < result.tier }
@@ -164,6 +166,7 @@ pub fn Hold.load(edit self, container: Container, column: Column) -> Fit {
 
 // A lifted container goes back into its own columns, and settles as far as it can.
 fn put_back(stowed: [Stowed], box: Stowed) -> Stowed {
+  proved require every other in stowed { other.tier < max_tiers }
   claim result.footprint() == box.footprint() and rests_on(stowed, result)
 
   settled = lowered(stowed, box.container, box.column)
@@ -190,6 +193,7 @@ pub fn Hold.unload(edit self, port: Port) {
     }
 
     invariant is_sound(aboard)
+    invariant every kept in aboard { kept.tier < @tiers }
 
     // All that's aboard is below what's still to come, so a container never goes back any higher.
     invariant every kept in aboard {

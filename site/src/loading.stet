@@ -24,6 +24,7 @@ pub data Landing { box: Stowed, fit: Fit }
 
 pub fn Loading.new(columns: Columns, tiers: Tiers, take cargo: List<Container>) -> Loading {
   proved require cargo.all_distinct(container => container.id)
+  claim never panics
   claim result.hold.stowed.is_empty() and result.left_ashore + result.waiting == cargo
   claim result.hold.columns == columns and result.hold.tiers == tiers and result.bad_drops == 0
   claim every container in result.left_ashore { not result.hold.has_place_for(container) }
@@ -49,6 +50,7 @@ pub fn Loading.is_finished(self) -> Bool { @waiting.is_empty() }
 
 // What would happen if the crane let go now. It's none if there's nothing left to load.
 pub fn Loading.preview(self, pose: Pose) -> Landing? {
+  claim never panics
   claim (result is none) == @waiting.is_empty()
   claim if result is some(landing) {
     column = pose.landing_column(@waiting[0].length, @hold.columns)
@@ -75,6 +77,7 @@ pub proof fn a_firm_drop_is_possible(loading: Loading) {
 
 // Lets go of the container. If it isn't firm where it lands, the crane takes it back.
 pub fn Loading.release(edit self, pose: Pose) -> Landing? {
+  claim never panics except [too_many_bad_drops]
   claim result == (old self).preview(pose)
   claim match result {
     some(landing) if landing.fit == :firm =>
@@ -102,7 +105,7 @@ pub fn Loading.release(edit self, pose: Pose) -> Landing? {
 
   landing = try @preview(pose)
   if @hold.load(landing.box.container, landing.box.column) != :firm {
-    @bad_drops += 1
+    @bad_drops = @bad_drops.checked_add(1) else too_many_bad_drops()
     return landing
   }
 
@@ -112,3 +115,5 @@ pub fn Loading.release(edit self, pose: Pose) -> Landing? {
   @waiting.remove_range(0, skipped)
   landing
 }
+
+fn too_many_bad_drops() -> never { panic("nobody makes 2^63 bad drops") }

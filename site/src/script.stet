@@ -27,7 +27,11 @@ pub data Beat {
   lifts: Int,
 }
 
-pub fn script_for(calls: [Call]) -> List<Beat> { calls.flat_map(call => beats_at(call)) }
+pub fn script_for(calls: [Call]) -> List<Beat> {
+  claim never panics
+
+  calls.flat_map(call => beats_at(call))
+}
 
 // The containers that these beats move for this job, in order.
 spec fn moved(beats: [Beat], job: Job) -> [Container] {
@@ -56,6 +60,9 @@ fn beats_at(call: Call) -> List<Beat> {
   claim is_permutation(moved(result, :lift_aside), fated(all, :lifted))
   claim is_permutation(moved(result, :deliver), fated(all, :delivered))
   claim moved(result, :put_back) == moved(result, :lift_aside).reversed()
+
+  // The top bar charges a beat's lifts to the port that it names.
+  claim every beat in result { beat.port == call.port }
 
   // The fees that are counted up end at those on the bill.
   claim result.last()?.lifts == some(call.count(:lifted))

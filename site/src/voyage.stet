@@ -34,6 +34,7 @@ fn call_at(port: Port, hold: Hold) -> Call {
 }
 
 pub fn calls_of(hold: Hold) -> List<Call> {
+  claim never panics
   claim result.size == 5 and result[0].arriving == hold
   claim every i in 1..5 { result[i].arriving == result[i - 1].leaving }
   claim every i, call in result {
