@@ -8,9 +8,19 @@ Drop containers from a swaying crane into a ship that will call at five ports. T
 
 It's one page of HTML and SVG, written in Stet. Stet's pages are experimental, and this one has only been tried in Chromium.
 
+## Questions for the owner
+
+SPEC.md doesn't settle these, so each says what the game does today.
+
+1. **Should a game in progress be harder to lose?** A reload, R, or choosing any voyage throws it away without asking. That includes the voyage that's being played, which has the focus in the list, so V and then Space wipes the hold. The page could ask first, go back to the current voyage, and save the game.
+2. **Should par be the lowest bill possible?** A search twenty times as wide beat it on The Long Haul ($0 against $100), on Gale Warning ($200 against $300), and on 43 of 120 daily cargoes, by up to $400. A lower par would make three stars harder, and the stars already saved too generous.
+3. **May a container be drawn over another in the yard?** Each delivery is lowered to its lorry across those on the rack, and a very bad stow of Gale Warning piles the rack up into the crane's path. No fee depends on it. The lorries could have a lane of their own.
+4. **Should containers that were left ashore stay in sight?** After the next drop, only the bill mentions them, and an empty queue says "The quay is clear".
+5. **Should one damaged record cost the others?** If any part of the saved logbook can't be read, the game starts an empty one without saying so, and keeps the old text under `logbook.unread`. It could keep the records that can be read.
+
 ## How to play
 
-Press Space, or tap the picture, to drop the container. Its number is the port where it comes off, so keep low numbers on top. A marker shows where it would land and what that would cost, and the queue shows what's coming. There are six routes, a cargo of the day and a random one. Press `?` for help and a slower crane.
+Press Space, or tap the picture, to drop the container. Its number is the port where it comes off, so keep low numbers on top. A marker shows where it would land, with what that would cost or why it can't stay there, and the queue shows what's coming. There are six routes, a cargo of the day and a random one. Press `?` for help and a slower crane.
 
 ## The rules
 
@@ -22,21 +32,23 @@ Press Space, or tap the picture, to drop the container. Its number is the port w
 - Those go back into their own columns, in their old order. An end that has lost its support is propped with timber, for free.
 - Par is the bill of the bosun, a search that knows the whole queue and never misses. It isn't always the lowest possible. Par or better gets three stars, and up to $300 over gets two.
 
+A key that's held acts once. For half a second after a dialog closes, a click or a tap drops nothing, since it may be the rest of a double click.
+
 The browser keeps your best bills and your settings. A game in progress is lost on a reload.
 
 ## What's proved
 
-These hold for every hold, cargo and drop, in any call that doesn't panic. They're about the rules' values, and no proof says what the page draws.
+These hold for every hold, cargo and drop. They're about the rules' values, and no proof says what the page draws. Loading, the voyage and its script never panic, short of 2^63 bad drops. The rest is proved for any call that doesn't panic.
 
 - **The hold** (hold.stet). Every container is inside it, rests on the floor or on another, and has an id of its own. No cell is filled twice, during loading or after any port. A drop is accepted exactly when it's low enough and both ends are supported, and a container is marked as propped exactly when an end has no support.
-- **The landing** (crane.stet). The aim is the trolley's position, plus the swing, plus 0.3 seconds of their speed, to a thousandth of a cell. A container goes to the column nearest its aim. The proof starts from those three numbers, and working them out from the time is only tested.
-- **Loading** (loading.stet, charters.stet). A drop does what its preview said, and a bad one only adds to the count of bad drops. No container is lost or repeated, and the queue keeps its order. Some pose of the crane always gives the next container a firm place, and only one that has none is left ashore. That the crane ever reaches such a pose is only tested.
+- **The landing** (crane.stet). The aim is the trolley's position, plus the swing, plus 0.3 seconds of their speed, to a thousandth of a cell. A container goes to the column nearest its aim. The proof starts from those three numbers. Working them out from the time is only tested, and so is that a tie goes to the right.
+- **Loading** (loading.stet, charters.stet). A drop does what its preview said, and a bad one only adds to the count of bad drops. No container is lost or repeated, and the queue keeps its order. Some pose of the crane always gives the next container a firm place, and only one that has none is left ashore. That the crane ever reaches such a pose is only tested, and so is that a voyage gets the hold and the cargo that it lists.
 - **Blocking** (blocking.stet). A container is lifted exactly when it isn't for this port and is over one that's delivered or lifted. Nothing is pulled from under a container that stays, and no crew could get a port's deliveries out of the same hold with fewer lifts.
 - **The voyage** (voyage.stet). The five ports come in order, and each takes its own containers and no others. Those that weren't in the way don't move. Those that were go back into their own columns, in their old order, as low as they can. The ship ends empty.
 - **The bill** (bill.stet, reckoning.stet). It's $100 for each of the voyage's lifts, $50 for each bad drop and $400 for each container left ashore. There are no lifts if no container is over one for an earlier port.
 - **The marker's price** (forecast.stet). It's what the drop then adds to the bill, from any pose that lands there. A firm drop adds $100 for each port at which that container is in the way, and $400 for each that it strands, so no drop lowers the bill. Which containers the marker outlines is only tested.
-- **Each port's script** (script.stet). It lifts aside and delivers just the containers that the rules do, once each, and puts back those that it lifted, last first. Its count of lifts ends at the bill's, and making it never panics. The order in which they come out, and where they're carried, are only tested.
-- **Stars and records** (rating.stet, logbook.stet). The stars are as the rules say, for a given bill and par. An entry is kept, with its own stars, exactly when it's the first for its voyage or has a lower bill, and no other record changes. That the page enters the right bill and stars, under the right voyage, is only tested.
+- **Each port's script** (script.stet). It lifts aside and delivers just the containers that the rules do, once each, and puts back those that it lifted, last first. Its count of lifts ends at the bill's. The order in which they come out, where they're carried, and that the five scripts are played in order, are only tested.
+- **Stars and records** (rating.stet, logbook.stet). The stars are as the rules say, for a given bill and par. An entry is kept, with its own stars, exactly when it's the first for its voyage or has a lower bill, and no other record changes. That the page enters the right bill and stars, under the right voyage, and finds them again, is only tested.
 
 ## What's only tested
 
@@ -45,13 +57,14 @@ These hold for every hold, cargo and drop, in any call that doesn't panic. They'
 - That the marker outlines just the deliveries that a drop would trap.
 - That in the voyage no container jumps or vanishes, and none is carried through one in the hold.
 - That a falling container is headed for the place that the rules give, and that the ship sails only when she's loaded. These are `tested claim`s in game.stet, which the page tests check after each event.
-- All that the page shows and does, including its figures, keys, touch, saving, several tabs and six sizes of screen.
+- That the fees in the status line add up to the bill.
+- All that the page shows and does, including its figures, the numbers on the containers, held keys, double clicks, touch, saving, several tabs and six sizes of screen.
 
 model.tests also plays whole games, in holds of every size, beside a plain grid of cells that shares no code with the rules. The sounds are run in tests, but nothing checks how they sound.
 
 ## What's checked as it runs
 
-A drop's column has to be inside the hold, and the bosun has to start from an empty one. Indexes and sums that the compiler couldn't prove safe are checked too. A check that fails is a panic.
+The bosun has to start from an empty hold. Indexes and sums that the compiler couldn't prove safe are checked too. A check that fails is a panic.
 
 ## The code
 
