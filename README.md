@@ -38,7 +38,7 @@ The browser keeps your best bills and your settings. A game in progress is lost 
 
 ## What's proved
 
-These hold for every hold, cargo and drop. They're about the rules' values, and no proof says what the page draws. Loading, the voyage and its script never panic, short of 2^63 bad drops. The rest is proved for any call that doesn't panic.
+These hold for every hold, cargo and drop. They're about the rules' values, and no proof says what the page draws. The rules for a drop, the voyage and its script never panic, short of 2^63 bad drops. The rest is proved for any call that doesn't panic.
 
 - **The hold** (hold.stet). Every container is inside it, rests on the floor or on another, and has an id of its own. No cell is filled twice, during loading or after any port. A drop is accepted exactly when it's low enough and both ends are supported, and a container is marked as propped exactly when an end has no support.
 - **The landing** (crane.stet). The aim is the trolley's position, plus the swing, plus 0.3 seconds of their speed, to a thousandth of a cell. A container goes to the column nearest its aim. The proof starts from those three numbers. Working them out from the time is only tested, and so is that a tie goes to the right.
