@@ -13,10 +13,8 @@ It's one page of HTML and SVG, written in Stet. Stet's pages are experimental, a
 SPEC.md doesn't settle these, so each says what the game does today.
 
 1. **Should a game in progress be harder to lose?** A reload, R, or choosing any voyage throws it away without asking. That includes the voyage that's being played, which has the focus in the list, so V and then Space wipes the hold. The page could ask first, go back to the current voyage, and save the game.
-2. **Should par be the lowest bill possible?** A search twenty times as wide beat it on The Long Haul ($0 against $100), on Gale Warning ($200 against $300), and on 43 of 120 daily cargoes, by up to $400. A lower par would make three stars harder, and the stars already saved too generous.
-3. **May a container be drawn over another in the yard?** Each delivery is lowered to its lorry across those on the rack, and a very bad stow of Gale Warning piles the rack up into the crane's path. No fee depends on it. The lorries could have a lane of their own.
-4. **Should containers that were left ashore stay in sight?** After the next drop, only the bill mentions them, and an empty queue says "The quay is clear".
-5. **Should one damaged record cost the others?** If any part of the saved logbook can't be read, the game starts an empty one without saying so, and keeps the old text under `logbook.unread`. It could keep the records that can be read.
+2. **Should containers that were left ashore stay in sight?** After the next drop, only the bill mentions them, and an empty queue says "The quay is clear".
+3. **Should one damaged record cost the others?** If any part of the saved logbook can't be read, the game starts an empty one without saying so, and keeps the old text under `logbook.unread`. It could keep the records that can be read.
 
 ## How to play
 
@@ -24,13 +22,13 @@ Press Space, or tap the picture, to drop the container. Its number is the port w
 
 ## The rules
 
-- A container is one to four whole cells long, and no two overlap.
+- A container is one to four whole cells long, and no two overlap in the hold. In the yard, one may be drawn in front of another.
 - It's aimed at the trolley's position, plus its swing, plus 0.3 seconds of its sideways speed. It settles into the nearest column, on the highest thing under it.
 - Both of its ends need support, and its middle may bridge a gap. A drop with a loose end, or over the top of the hold, goes back to the crane for **$50**.
 - If a container has no place anywhere when its turn comes, it's left ashore for **$400**.
 - At each port, the crew lifts aside exactly the containers that are over a delivery, or over another that has to move, for **$100** each. A container blocks what's under it even across a gap.
 - Those go back into their own columns, in their old order. An end that has lost its support is propped with timber, for free.
-- Par is the bill of the bosun, a search that knows the whole queue and never misses. It isn't always the lowest possible. Par or better gets three stars, and up to $300 over gets two.
+- Par is the bill of the bosun, a search that knows the whole queue and never misses. It isn't always the lowest possible, so it may be beaten. Par or better gets three stars, and up to $300 over gets two.
 
 A key that's held acts once. For half a second after a dialog closes, a click or a tap drops nothing, since it may be the rest of a double click.
 
