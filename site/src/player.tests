@@ -37,9 +37,25 @@ pub fn choose(tab: BrowserTab, name: Str) {
   tab.click(css(".ticket", showing: name))
 }
 
+pub fn voyage_name(tab: BrowserTab) -> Text { tab.texts(css("header hgroup p")).join("") }
 pub fn status(tab: BrowserTab) -> Text { tab.texts(css("footer [role=status]")).join("") }
 pub fn fees(tab: BrowserTab) -> Text { tab.texts(css(".fees")).join("") }
 pub fn fees_by_port(tab: BrowserTab) -> List<Text> { tab.texts(css("header li small")) }
+
+// All that the page shows of a game, apart from the crane's place.
+pub fn game_shown(tab: BrowserTab) -> List<Text?> {
+  var shown: List<Text?> = [tab.attribute(css(".stage"), "class")]
+  for part in [".game > header", "footer", ".carried", ".stowed", ".tag", "footer .length-2", "footer .length-3"] {
+    shown.push(tab.texts(css(part)).join(" "))
+  }
+
+  for id in 0..24 {
+    box = css(".stowed[data-id='{id}']")
+    if tab.count(box) == 1 { shown.push(tab.attribute(box, "transform")) }
+  }
+
+  shown
+}
 
 // Waits until the marker's left end is at this column.
 pub fn aim_at(tab: BrowserTab, column: Int) {
@@ -86,7 +102,7 @@ pub const clean_stow = [0, 2, 0, 4, 2, 3, 2, 2, 5, 4]
 //     5 3-3 2-2 4 5-5
 pub const par_stow = [1, 3, 5, 0, 3, 0, 6, 5, 6, 7, 5, 7, 2, 0, 5]
 
-fn amount(text: Str) -> Int {
+pub fn amount(text: Str) -> Int {
   text.cut('$').1?.replace(",", "").to_int() else panic("that isn't an amount")
 }
 

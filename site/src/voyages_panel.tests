@@ -1,12 +1,10 @@
 import test_tabs { BrowserTab, css, open_tab, wait }
 import ./player {
   aim_at, choose, clean_stow, costly_stow, drop_at, fees, finish, load_anyhow, open_game, par_stow,
-  position,
+  position, voyage_name,
 }
 
 with test_tabs
-
-fn voyage_name(tab: BrowserTab) -> Text { tab.texts(css("header hgroup p")).join("") }
 
 fn first_record(tab: BrowserTab) -> Text {
   tab.click("Voyages")
