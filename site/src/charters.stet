@@ -8,7 +8,21 @@ import ./loading { Loading }
 
 pub type Sky = morning | noon | sunset | night | gale
 
+// All that it takes to draw up a voyage's charter again.
+pub type Booking = route(Route) | daily(time.Date) | surprise(seed: Int)
+
+pub fn Booking.charter(self) -> Charter {
+  claim result.booking == self
+
+  match self {
+    :route(route) => route.charter()
+    :daily(date) => daily(date)
+    :surprise(seed) => surprise(seed)
+  }
+}
+
 pub data Charter {
+  booking: Booking,
   // The name under which its best bill is saved. It's none for a voyage that never comes again.
   record_key: Text?,
   title: Text,
@@ -61,6 +75,7 @@ pub fn Charter.motion(self) -> Motion { motion_under(@sky) }
 
 pub fn Route.charter(self) -> Charter {
   Charter {
+    booking: :route(self),
     record_key: @name,
     title: @title,
     columns: @columns,
@@ -79,6 +94,7 @@ pub fn Charter.next_route(self) -> Route? {
 pub fn surprise(seed: Int) -> Charter {
   skies = [Sky.noon, Sky.sunset, Sky.night]
   Charter {
+    booking: :surprise(seed),
     record_key: none,
     title: "Surprise Cargo",
     columns: 10,
@@ -91,5 +107,10 @@ pub fn surprise(seed: Int) -> Charter {
 
 // Everyone gets the same cargo on the same date.
 pub fn daily(date: time.Date) -> Charter {
-  Charter { ..surprise(date.day_number()), record_key: "{date}", title: "Cargo of {date}" }
+  Charter {
+    ..surprise(date.day_number()),
+    booking: :daily(date),
+    record_key: "{date}",
+    title: "Cargo of {date}",
+  }
 }

@@ -19,7 +19,7 @@ pub fn forecast(loading: Loading, box: Stowed) -> Forecast {
   }
 }
 
-fn released(loading: Loading, pose: Pose) -> Loading {
+pub fn released(loading: Loading, pose: Pose) -> Loading {
   var trial = copy loading
   _ = trial.release(pose)
   trial

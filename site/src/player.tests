@@ -45,7 +45,10 @@ pub fn fees_by_port(tab: BrowserTab) -> List<Text> { tab.texts(css("header li sm
 // All that the page shows of a game, apart from the crane's place.
 pub fn game_shown(tab: BrowserTab) -> List<Text?> {
   var shown: List<Text?> = [tab.attribute(css(".stage"), "class")]
-  for part in [".game > header", "footer", ".carried", ".stowed", ".tag", "footer .length-2", "footer .length-3"] {
+  for part in [
+    ".game > header", "footer", ".carried", ".stowed", ".tag", "footer .length-2",
+    "footer .length-3",
+  ] {
     shown.push(tab.texts(css(part)).join(" "))
   }
 
