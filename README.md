@@ -12,7 +12,7 @@ It's one page of HTML and SVG, written in Stet. Stet's pages are experimental, a
 
 SPEC.md doesn't settle these, so each says what the game does today.
 
-1. **Should a game in progress be harder to lose?** A reload, R, or choosing any voyage throws it away without asking. That includes the voyage that's being played, which has the focus in the list, so V and then Space wipes the hold. The page could ask first, go back to the current voyage, and save the game.
+1. **Should a game in progress be harder to lose?** R, or choosing any voyage, throws it away without asking. That includes the voyage that's being played, which has the focus in the list, so V and then Space wipes the hold. The page could ask first, and go back to the current voyage.
 2. **Should containers that were left ashore stay in sight?** After the next drop, only the bill mentions them, and an empty queue says "The quay is clear".
 3. **Should one damaged record cost the others?** If any part of the saved logbook can't be read, the game starts an empty one without saying so, and keeps the old text under `logbook.unread`. It could keep the records that can be read.
 
@@ -32,7 +32,14 @@ Press Space, or tap the picture, to drop the container. Its number is the port w
 
 A key that's held acts once. For half a second after a dialog closes, a click or a tap drops nothing, since it may be the rest of a double click.
 
-The browser keeps your best bills and your settings. A game in progress is lost on a reload.
+## What's kept
+
+The browser keeps your best bills, your settings and the game that's *under way*. A game is under way from the release of its first container until its bill is first shown. The bosun's stow never is.
+
+- After a reload, it comes back as it was, and the crane starts its sweep afresh. A container that was falling has landed where it was headed, fee and all, and a ship that had sailed is ready to sail again. A day's cargo counts for its own date.
+- Each tab plays its own game, and the one dropped in last is the one that's saved. A new tab opens on that game too. A tab that finishes or gives up the saved game forgets it, and one with any other game leaves it alone.
+- A saved game that can't be read, or whose drops couldn't have been made, is dropped. The page says why, once.
+- If the browser can't save, the page says so and play goes on. A reload then goes back to the last drop that was saved, if there is one.
 
 ## What's proved
 
@@ -46,6 +53,7 @@ These hold for every hold, cargo and drop. They're about the rules' values, and 
 - **The bill** (bill.stet, reckoning.stet). It's $100 for each of the voyage's lifts, $50 for each bad drop and $400 for each container left ashore. There are no lifts if no container is over one for an earlier port.
 - **The marker's price** (forecast.stet). It's what the drop then adds to the bill, from any pose that lands there. A firm drop adds $100 for each port at which that container is in the way, and $400 for each that it strands, so no drop lowers the bill. Which containers the marker outlines is only tested.
 - **Each port's script** (script.stet). It lifts aside and delivers just the containers that the rules do, once each, and puts back those that it lifted, last first. Its count of lifts ends at the bill's. The order in which they come out, where they're carried, and that the five scripts are played in order, are only tested.
+- **A saved game** (progress.stet, charters.stet). Its text reads back as the same voyage and drops. The columns of a game's drops give back its hold, queue, containers ashore and bad drops, whatever poses they were made from. A list of drops is refused exactly when it's empty, or has one that no pose could have made. Any other gives a hold and a queue that keep the rules above. That the page saves each drop, and takes up or forgets the right game, is only tested.
 - **Stars and records** (rating.stet, logbook.stet). The stars are as the rules say, for a given bill and par. An entry is kept, with its own stars, exactly when it's the first for its voyage or has a lower bill, and no other record changes. That the page enters the right bill and stars, under the right voyage, and finds them again, is only tested.
 
 ## What's only tested
@@ -73,6 +81,7 @@ It's all in site/src.
 | cargo, hold, blocking, crane, loading, voyage, bill | The rules |
 | reckoning | What a stow owes, worked out another way for the proofs |
 | charters, bosun, rating, logbook, forecast, remarks | The voyages, par, records, and what's said about them |
+| progress | A game as it's saved, and how it's played back from that |
 | layout, fall, script, carry, yard | Where things are drawn, and how they move |
 | game, playback, controls, panels, saved, sound | The state |
 | stage, ship, gantry, containers, marker, harbors, weather, *_scene | The picture |

@@ -61,7 +61,14 @@
   background: var(--ink);
 }
 
+/* Toasts go in the sky, since their usual corner is over the main button. */
+.toasts { --toasts-inset: 4.5rem 1rem auto auto; }
+@media (max-width: 720px) {
+  .toasts { --toasts-inset: 6.25rem 1rem auto auto; }
+}
+
 @media (max-height: 480px) and (min-width: 560px) {
   .game { grid-template: auto minmax(0, 1fr) / minmax(0, 1fr) auto; }
   .game > header { grid-column: span 2; }
+  .toasts { --toasts-inset: 3.5rem auto auto 1rem; }
 }

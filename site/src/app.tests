@@ -1,5 +1,5 @@
 import test_tabs { becomes_true, css, open_tab, role, wait }
-import ./player { aim_at, cell_of, choose, costly_stow, drop_at, open_game, position }
+import ./player { aim_at, cell_of, choose, costly_stow, drop_at, open_game, position, screens }
 
 with test_tabs
 
@@ -75,15 +75,26 @@ test "the hold and the buttons fit the screens of phones, tablets and laptops" {
   tab = open_game()
   tab.click("Voyages")
   tab.click(css(".ticket", showing: "Gale Warning"))
-  for (width, height) in [
-    (320, 568), (390, 780), (844, 390), (768, 1024), (900, 700), (1250, 700),
-  ] {
+  for (width, height) in screens {
     tab.resize(width, height)
     expect not tab.overflows_horizontally(css("html, .game > header"))
 
     (hold, button) = (tab.bounding_box(css(".backdrop")), tab.bounding_box("Drop"))
     expect hold.x >= 0.0 and hold.x + hold.width <= F64(width) and hold.width >= 12.0 * 20.0
     expect button.y + button.height <= F64(height) and not button.overlaps(hold)
+  }
+}
+
+test "a warning covers no button, and nothing in the dock" {
+  set_time_limit(120s)
+  tab = open_game()
+  tab.store(:local, "game", "nonsense")
+  tab.reload()
+  wait(1s)
+  for (width, height) in screens {
+    tab.resize(width, height)
+    warning = tab.bounding_box(css(".toast"))
+    expect tab.bounding_boxes(css("footer, .toolbar")).all(box => not box.overlaps(warning))
   }
 }
 

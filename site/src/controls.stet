@@ -42,6 +42,7 @@ pub fn drop_by_pointer(press: PointerEvent) {
 task present_the_bill {
   run while playback.is_over
 
+  game.end()
   panels.open(:bill)
 }
 

@@ -2,7 +2,9 @@
 import ./bill { bill_for }
 import ./bosun
 import ./charters { Charter, Route }
+import ./crane { Pose }
 import ./fall { Fall, retrieval_seconds }
+import ./hold { Column }
 import ./layout { crane_x }
 import ./logbook { Best }
 import ./panels
@@ -22,6 +24,9 @@ pub var loading = @charter.start_loading()
 
 // This is true while the hold shows the bosun's stow, which earns the player nothing.
 pub var is_bosuns = false
+
+// The column of each drop, from its release until the game is over or given up.
+var drops: List<Column> = []
 
 pub var hook = Hook.holding
 pub var remark: Text = remarks.opening
@@ -45,7 +50,22 @@ pub live pose = @charter.motion().pose_at(@seconds, @charter.columns)
 // Where the container would come down now. It's none unless the crane is holding one.
 pub live preview = if @hook == :holding { @loading.preview(@pose) } else { none }
 
+task resume_saved_game {
+  (progress, last) = saved.take_up_game() else return
+  @charter = progress.booking.charter()
+  @drops = progress.drops
+  @loading = last.before
+  settle(last.pose)
+}
+
+// After this, the game is no longer under way, and a reload doesn't bring it back.
+pub fn end() {
+  @drops = []
+  saved.forget_game()
+}
+
 pub fn start(take chosen: Charter) {
+  end()
   panels.close()
   playback.stop()
   @loading = chosen.start_loading()
@@ -67,6 +87,10 @@ pub fn show_bosuns_stow() {
 pub fn drop() {
   landing = @preview else return
   @hook = :dropping(Fall { pose: @pose, landing, tiers: @charter.tiers }, @seconds)
+
+  // It's saved before it lands, so that a reload can't take it back.
+  @drops.push(landing.box.column)
+  saved.keep_game(@charter.booking, @drops)
   sound.play(:release)
 }
 
@@ -102,16 +126,22 @@ fn run_crane(elapsed: F64) {
 }
 
 fn land(take fall: Fall) {
-  before = copy @loading
-  _ = @loading.release(fall.pose)
-  @remark = remarks.on_drop(fall.landing, before, @loading)
+  before = @bill
+  settle(fall.pose)
   if fall.landing.fit != :firm {
     @hook = :retrieving(fall, @seconds)
     return sound.play(:bad_drop)
   }
 
   @hook = :holding
-  sound.play(if @bill == bill_for(before) { :clean_stow } else { :costly_stow })
+  sound.play(if @bill == before { :clean_stow } else { :costly_stow })
+}
+
+// Puts a drop into effect.
+fn settle(pose: Pose) {
+  before = copy @loading
+  landing = @loading.release(pose) else panic("a container was let go")
+  @remark = remarks.on_drop(landing, before, @loading)
   if @loading.is_finished() { keep_record() }
 }
 

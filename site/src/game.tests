@@ -1,7 +1,10 @@
 import random
-import test_tabs { BrowserTab, css, wait }
+import test_tabs { BrowserTab, css, role, wait }
 import ./charters { Route }
-import ./player { aim_at, amount, cell_of, choose, drop_at, fees, game_shown, open_game }
+import ./player {
+  aim_at, amount, cell_of, choose, costly_stow, drop_at, fees, finish, game_shown, load_anyhow,
+  open_game, records, voyage_name, warnings,
+}
 
 with test_tabs
 
@@ -72,4 +75,124 @@ test "a reload changes nothing, on any voyage" {
   choose(tab, name)
   var rng = random.new(name.size)
   for _ in 0..3 { drop_and_reload(tab, edit rng) }
+}
+
+fn is_fresh(tab: BrowserTab, name: Str) -> Bool {
+  voyage_name(tab) == name and tab.count(css(".stowed")) == 0 and fees(tab) == "$0"
+}
+
+test "a ship that had sailed comes back loaded, until her bill has been shown" {
+  tab = open_game()
+  drop_at(tab, costly_stow)
+  tab.click("Set sail")
+  wait(10s)
+  tab.reload()
+  expect tab.count(css(".stowed")) == 10 and fees(tab) == "$300" and tab.is_visible("Set sail")
+
+  finish(tab, [])
+  tab.reload()
+  expect is_fresh(tab, "Building Bridges") and warnings(tab) == []
+  expect records(tab) is (["Best $300", ..], ["2 of 3 stars"])
+}
+
+test "a last container that's falling at a reload still earns the record" {
+  tab = open_game()
+  drop_at(tab, costly_stow[..9])
+  aim_at(tab, 0)
+  tab.press("space")
+  tab.reload()
+  expect voyage_name(tab) == "Maiden Voyage" and tab.is_visible("Set sail")
+  expect records(tab) is (["Best $300", ..], ["2 of 3 stars"])
+}
+
+test "a day's cargo comes back on a later day, and counts for its own date" {
+  set_time_limit(120s)
+  yesterday = open_game()
+  choose(yesterday, "Today's Cargo")
+  drop_at(yesterday, [0])
+  before = game_shown(yesterday)
+  yesterday.close()
+  wait(24h)
+
+  tab = open_game()
+  expect game_shown(tab) == before and voyage_name(tab) == "Cargo of 2027-03-01"
+  load_anyhow(tab)
+  expect records(tab).0[6] == "Not sailed yet"
+  expect tab.stored(:local, "logbook")?.starts_with(`{"best":{"2027-03-01":`) == true
+}
+
+test "the bosun's stow doesn't come back" {
+  tab = open_game()
+  finish(tab, costly_stow)
+  tab.click("Bosun's stow")
+  tab.press("space")
+  tab.reload()
+  expect is_fresh(tab, "Building Bridges")
+}
+
+test "a saved game that can't be played on is dropped, and the player is told why just once" {
+  tab = open_game()
+  tab.store(:local, "logbook", `{"best":{"maiden":{"total":50,"stars":2}}}`)
+  (text, reason) = each(
+    ("nonsense", "can't be read"),
+    ("", "can't be read"),
+    (`{"booking":{"route":"atlantis"},"drops":[0],"stamp":""}`, "can't be read"),
+    (`{"booking":{"daily":"2027-02-30"},"drops":[0],"stamp":""}`, "can't be read"),
+    (`{"booking":{"route":"maiden"},"drops":[-1],"stamp":""}`, "can't be read"),
+    (`{"booking":{"route":"maiden"},"drops":[],"stamp":""}`, "doesn't follow the rules"),
+    (`{"booking":{"route":"maiden"},"drops":[0,5,1],"stamp":""}`, "doesn't follow the rules"),
+  )
+  tab.store(:local, "game", text)
+  tab.reload()
+  expect is_fresh(tab, "Building Bridges")
+  expect warnings(tab) == ["Your game couldn't be restored, because what was saved {reason}."]
+  expect records(tab) is (["Best $50", "Not sailed yet", ..], ["2 of 3 stars"])
+
+  tab.reload()
+  expect is_fresh(tab, "Building Bridges") and warnings(tab) == []
+}
+
+test "play goes on if the browser can't save, and the next save has the whole game" {
+  tab = open_game()
+  tab.set_storage_full(true)
+  drop_at(tab, [0, 1, 3])
+  expect tab.count(css(".stowed")) == 3
+  expect warnings(tab) == ["This browser can't save your game, but you can play on."]
+
+  tab.set_storage_full(false)
+  drop_at(tab, [1])
+  expect_reload_changes_nothing(tab)
+}
+
+test "a game that ends while the browser can't save doesn't come back half played" {
+  tab = open_game()
+  drop_at(tab, costly_stow[..3])
+  tab.set_storage_full(true)
+  finish(tab, costly_stow[3..])
+  expect tab.is_visible("$300 over par")
+  tab.reload()
+  expect tab.count(css(".stowed")) == 0
+}
+
+test "tabs play their own games, and the one that was dropped in last comes back" {
+  (first, second) = (open_game(), open_game())
+  choose(second, "Night Shift")
+  drop_at(first, [0])
+  drop_at(second, [0])
+  drop_at(first, [1])
+  expect voyage_name(second) == "Night Shift" and second.count(css(".stowed")) == 1
+  expect voyage_name(first) == "Maiden Voyage" and first.count(css(".stowed")) == 2
+
+  second.reload()
+  expect game_shown(second) == game_shown(first)
+}
+
+test "a game that ends in one tab leaves another's saved, even one with the same drops" {
+  set_time_limit(120s)
+  (first, second, idle) = (open_game(), open_game(), open_game())
+  drop_at(first, costly_stow)
+  drop_at(second, costly_stow)
+  finish(first, [])
+  idle.press("r")
+  expect_reload_changes_nothing(second)
 }

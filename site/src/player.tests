@@ -1,6 +1,9 @@
 // Helpers that read the page and play it, going only by what's drawn.
 import test_tabs { BrowserTab, becomes_true, css, open_blank_tab, wait }
 
+// The widths and heights of some phones, tablets and laptops.
+pub const screens = [(320, 568), (390, 780), (844, 390), (768, 1024), (900, 700), (1250, 700)]
+
 // The x and y in an element's transform, which begins "translate(X Y)".
 pub fn position(tab: BrowserTab, target: Str) -> (F64, F64) {
   transform = tab.attribute(target, "transform") else panic("it has no transform")
@@ -41,6 +44,25 @@ pub fn voyage_name(tab: BrowserTab) -> Text { tab.texts(css("header hgroup p")).
 pub fn status(tab: BrowserTab) -> Text { tab.texts(css("footer [role=status]")).join("") }
 pub fn fees(tab: BrowserTab) -> Text { tab.texts(css(".fees")).join("") }
 pub fn fees_by_port(tab: BrowserTab) -> List<Text> { tab.texts(css("header li small")) }
+
+// The words of each toast that warns, without its button.
+pub fn warnings(tab: BrowserTab) -> List<Text> {
+  tab.texts(css("[data-kind=warning]")).map(text => text.replace(" ×", ""))
+}
+
+// The text of each voyage's record, and the stars of those that have any.
+pub fn records(tab: BrowserTab) -> (List<Text>, List<Text>) {
+  tab.click("Voyages")
+  texts = tab.texts(css(".record"))
+  var stars = List<Text>()
+  for place in 1..=texts.size {
+    row = css("dialog li:nth-child({place}) .record [role=img]")
+    if tab.count(row) == 1 { stars.push(tab.name_of(row)) }
+  }
+
+  tab.click("Close")
+  (texts, stars)
+}
 
 // All that the page shows of a game, apart from the crane's place.
 pub fn game_shown(tab: BrowserTab) -> List<Text?> {

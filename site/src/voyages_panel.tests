@@ -1,7 +1,7 @@
 import test_tabs { BrowserTab, css, open_tab, wait }
 import ./player {
   aim_at, choose, clean_stow, costly_stow, drop_at, fees, finish, load_anyhow, open_game, par_stow,
-  position, voyage_name,
+  position, records, voyage_name,
 }
 
 with test_tabs
@@ -90,20 +90,6 @@ test "Space drops after the list has been used, by the mouse or by the keys" {
   tab.press_in(css(".ticket", showing: "Night Shift"), "space")
   drop_at(tab, [0])
   expect voyage_name(tab) == "Night Shift" and tab.count(css(".stowed")) == 1
-}
-
-// The text of each voyage's record, and the stars of those that have any.
-fn records(tab: BrowserTab) -> (List<Text>, List<Text>) {
-  tab.click("Voyages")
-  texts = tab.texts(css(".record"))
-  var stars = List<Text>()
-  for place in 1..=texts.size {
-    row = css("dialog li:nth-child({place}) .record [role=img]")
-    if tab.count(row) == 1 { stars.push(tab.name_of(row)) }
-  }
-
-  tab.click("Close")
-  (texts, stars)
 }
 
 test "a record has the whole bill, and the stars that it earned against par" {
