@@ -1,5 +1,5 @@
 import test_tabs { BrowserTab, css, role, wait }
-import ./player { costly_stow, drop_at, open_game }
+import ./player { choose, costly_stow, drop_at, fees, open_game, voyage_name }
 import ./toolbar { commands }
 
 with test_tabs
@@ -67,4 +67,39 @@ test "Space that goes down on a dialog's button still presses it, however long i
   tab.key_repeat("space")
   tab.key_up("space")
   expect tab.count(role(:dialog)) == 0 and tab.is_visible("Building Bridges")
+}
+
+const question = role(:dialog, "Give up this game?")
+
+fn has_seven_aboard(tab: BrowserTab) -> Bool {
+  tab.count(css("dialog")) == 0
+    and voyage_name(tab) == "Maiden Voyage"
+    and tab.count(css(".stowed")) == 7
+    and fees(tab) == "$100"
+}
+
+test "a game under way is given up only by agreeing to it" {
+  tab = open_game()
+  drop_at(tab, costly_stow[..7])
+  tab.press("v")
+  tab.press("space")
+  expect has_seven_aboard(tab)
+
+  tab.press("r")
+  expect tab.is_visible(question) and tab.is_focused("Keep playing")
+  tab.press("space")
+  expect has_seven_aboard(tab)
+
+  choose(tab, "Building Bridges")
+  expect tab.is_visible(question) and tab.is_focused("Keep playing")
+  tab.press("escape")
+  expect has_seven_aboard(tab)
+
+  tab.press("r")
+  tab.click("Give up")
+  expect tab.count(css(".stowed")) == 0 and fees(tab) == "$0"
+  tab.reload()
+  expect tab.count(css(".stowed")) == 0 and fees(tab) == "$0"
+  tab.press("r")
+  expect tab.count(css("dialog")) == 0
 }
