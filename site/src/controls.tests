@@ -1,5 +1,5 @@
 import test_tabs { BrowserTab, css, role, wait }
-import ./player { choose, costly_stow, drop_at, fees, open_game, voyage_name }
+import ./player { choose, costly_stow, drop_at, fees, game_shown, open_game, voyage_name }
 import ./toolbar { commands }
 
 with test_tabs
@@ -102,4 +102,38 @@ test "a game under way is given up only by agreeing to it" {
   expect tab.count(css(".stowed")) == 0 and fees(tab) == "$0"
   tab.press("r")
   expect tab.count(css("dialog")) == 0
+}
+
+// Leaves any dialog that's open by this key, and expects the game to be as it was.
+fn expect_kept(tab: BrowserTab, key: Str, before: [Text?]) {
+  if tab.count(css("dialog")) == 1 { tab.press(key) }
+  expect tab.count(css("dialog")) == 0 and game_shown(tab) == before
+}
+
+test "no command or voyage, and no key that comes after it, loses a game under way" {
+  set_time_limit(120s)
+  tab = game_at(each(Step.all.filter(step => step != :see_bill)))
+  (before, saved) = (game_shown(tab), tab.stored(:local, "game"))
+  for key in ["space", "enter", "escape"] {
+    for command in commands {
+      tab.press(command.keys)
+      expect_kept(tab, key, before)
+
+      // This turns the sound off again, since it would move the test to Chromium.
+      if command.id == :mute { tab.press(command.keys) }
+    }
+
+    tab.press("v")
+    voyages = tab.count(css(".ticket"))
+    tab.press("escape")
+    for place in 1..=voyages {
+      tab.press("v")
+      tab.click(css("dialog li:nth-child({place}) button"))
+      expect tab.count(question) == if place == 1 { 0 } else { 1 }
+      expect_kept(tab, key, before)
+      expect tab.is_focused(css("#main-button"))
+    }
+  }
+
+  expect saved is not none and tab.stored(:local, "game") == saved
 }
