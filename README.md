@@ -12,9 +12,8 @@ It's one page of HTML and SVG, written in Stet. Stet's pages are experimental, a
 
 SPEC.md doesn't settle these, so each says what the game does today.
 
-1. **Should a game in progress be harder to lose?** R, or choosing any voyage, throws it away without asking. That includes the voyage that's being played, which has the focus in the list, so V and then Space wipes the hold. The page could ask first, and go back to the current voyage.
-2. **Should containers that were left ashore stay in sight?** After the next drop, only the bill mentions them, and an empty queue says "The quay is clear".
-3. **Should one damaged record cost the others?** If any part of the saved logbook can't be read, the game starts an empty one without saying so, and keeps the old text under `logbook.unread`. It could keep the records that can be read.
+1. **Should containers that were left ashore stay in sight?** After the next drop, only the bill mentions them, and an empty queue says "The quay is clear".
+2. **Should one damaged record cost the others?** If any part of the saved logbook can't be read, the game starts an empty one without saying so, and keeps the old text under `logbook.unread`. It could keep the records that can be read.
 
 ## How to play
 
@@ -36,6 +35,7 @@ A key that's held acts once. For half a second after a dialog closes, a click or
 
 The browser keeps your best bills, your settings and the game that's *under way*. A game is under way from the release of its first container until its bill is first shown. The bosun's stow never is.
 
+- Start over, or choosing another voyage, asks before it's given up, with the clock stopped. Escape or a click outside means "Keep playing". Choosing the same voyage goes back to it. Surprise Cargo is always another voyage, and so is another day's cargo.
 - After a reload, it comes back as it was, and the crane starts its sweep afresh. A container that was falling has landed where it was headed, fee and all, and a ship that had sailed is ready to sail again. A day's cargo counts for its own date.
 - Each tab plays its own game, and the one dropped in last is the one that's saved. A new tab opens on that game too. A tab that finishes or gives up the saved game forgets it, and one with any other game leaves it alone.
 - A saved game that can't be read, or whose drops couldn't have been made, is dropped. The page says why, once.
@@ -70,7 +70,7 @@ model.tests also plays whole games, in holds of every size, beside a plain grid 
 
 ## What's checked as it runs
 
-The bosun has to start from an empty hold. Indexes and sums that the compiler couldn't prove safe are checked too. A check that fails is a panic.
+The bosun has to start from an empty hold, and no voyage may start over a game that's under way. Indexes and sums that the compiler couldn't prove safe are checked too. A check that fails is a panic.
 
 ## The code
 
@@ -87,4 +87,4 @@ It's all in site/src.
 | stage, ship, gantry, containers, marker, harbors, weather, *_scene | The picture |
 | app, top_bar, toolbar, dock, stars, *_panel | The bars and the dialogs |
 
-The page uses Stet's look, icons, dialog, toasts, tooltips, shortcuts and data_table. Space is handled outside widgets/shortcuts, since it has to act as the key goes down, ignore repeats, and still press whichever other button has the focus.
+The page uses Stet's look, icons, dialog, toasts, tooltips, shortcuts and data_table. Space is handled outside widgets/shortcuts, since it has to act as the key goes down, ignore repeats, and still press whichever other button has the focus. The question before giving up is a dialog like the others, and not `dialog.confirm`, so that it stops the clock and ignores a held Space as they do.

@@ -5,6 +5,7 @@ import widgets/tooltips
 import ./bill_panel { BillPanel }
 import ./controls
 import ./dock { Dock }
+import ./give_up_panel { GiveUpPanel }
 import ./help_panel { HelpPanel }
 import ./panels
 import ./stage { Stage }
@@ -29,6 +30,7 @@ view Page() {
       some(:bill) => <BillPanel/>
       some(:voyages) => <VoyagesPanel/>
       some(:help) => <HelpPanel/>
+      some(:give_up(next)) => <GiveUpPanel next={next}/>
       none => {}
     }
     <toasts.ToastList/>

@@ -86,6 +86,11 @@ pub fn Route.charter(self) -> Charter {
   }
 }
 
+// A surprise is always another voyage, even if its seed has come up again.
+pub fn Charter.is_same_voyage(self, other: Charter) -> Bool {
+  @booking == other.booking and @booking is not :surprise(_)
+}
+
 // The route that comes after this voyage. It's none after the last, or if this isn't a route.
 pub fn Charter.next_route(self) -> Route? {
   Route.all.get(Int(try Route.from_name(try @record_key)) + 1)

@@ -55,3 +55,15 @@ test "the bosun finishes any surprise or daily cargo without a bad drop" (seed: 
   bosuns = bosun.stow(charter.start_loading())
   expect bosuns.is_finished() and bosuns.bad_drops == 0
 }
+
+test "a voyage is the same as itself and no other, and a surprise isn't even that" {
+  date = time.Date.of(2027, 3, 1) else panic("that date exists")
+  next = date.plus_days(1) else panic("so does the next")
+  voyages = Route.all.map(route => route.charter()) + [daily(date), daily(next)]
+  for i, one in voyages {
+    for j, other in voyages { expect one.is_same_voyage(other) == (i == j) }
+    expect not one.is_same_voyage(surprise(one.seed))
+  }
+
+  expect not surprise(7).is_same_voyage(surprise(7))
+}

@@ -46,11 +46,28 @@ task present_the_bill {
   panels.open(:bill)
 }
 
+// Starts this voyage with an empty hold, but asks first if that would lose a game.
+pub fn begin(charter: Charter) {
+  if game.is_under_way { return panels.open(:give_up(charter)) }
+  game.start(charter)
+  return_to_game()
+}
+
+pub fn choose_voyage(charter: Charter) {
+  if game.is_under_way and charter.is_same_voyage(game.charter) { return return_to_game() }
+  begin(charter)
+}
+
+pub fn give_up_for(charter: Charter) {
+  game.end()
+  begin(charter)
+}
+
 // A dialog gives the focus back to whatever opened it, so this waits for that before it moves it.
-pub action begin(charter: Charter) {
+pub action return_to_game() {
   restart if running
 
-  game.start(charter)
+  panels.close()
   await next_draw()
   Window.focus("main-button")
 }

@@ -1,5 +1,5 @@
 import test_tabs { BrowserTab, css, role, wait }
-import ./player { choose, costly_stow, drop_at, fees, game_shown, open_game, voyage_name }
+import ./player { choose, costly_stow, drop_at, fees, finish, game_shown, open_game, voyage_name }
 import ./toolbar { commands }
 
 with test_tabs
@@ -56,7 +56,7 @@ test "a key that's still held when a dialog opens presses nothing in it" {
   tab = game_at(:drop)
   key = each("space", "enter")
   tab.key_down(key)
-  tab.click(each("Voyages", "How to play"))
+  tab.click(each("Voyages", "How to play", "Start over"))
   expect_repeats_do_nothing(tab, key)
 }
 
@@ -136,4 +136,56 @@ test "no command or voyage, and no key that comes after it, loses a game under w
   }
 
   expect saved is not none and tab.stored(:local, "game") == saved
+}
+
+test "the question stops the clock, even for a first container that's still falling" {
+  tab = open_game()
+  tab.press("space")
+  tab.press("r")
+  before = state(tab)
+  wait(5s)
+  expect tab.is_visible(question) and state(tab) == before
+  tab.click("Keep playing")
+  wait(1s)
+  expect tab.count(css(".stowed")) == 1
+}
+
+test "a game that's given up for another voyage doesn't come back" {
+  tab = game_at(each(Step.drop, :set_sail, :pause))
+  choose(tab, "Night Shift")
+  expect tab.texts(css("dialog p"))
+    == ["Your stow of Maiden Voyage will be lost, and you'll start Night Shift."]
+  tab.click("Give up")
+  expect voyage_name(tab) == "Night Shift" and tab.is_focused("Drop")
+  tab.reload()
+  expect tab.count(css(".stowed")) == 0
+}
+
+test "a surprise is always another voyage, and so is another day's cargo" {
+  tab = open_game()
+  choose(tab, "Surprise Cargo")
+  drop_at(tab, [0])
+  choose(tab, "Surprise Cargo")
+  tab.click("Give up")
+  expect tab.count(css(".stowed")) == 0
+
+  choose(tab, "Today's Cargo")
+  drop_at(tab, [0])
+  choose(tab, "Today's Cargo")
+  expect tab.count(css("dialog")) == 0 and tab.count(css(".stowed")) == 1
+
+  tab.hide()
+  wait(24h)
+  tab.show()
+  choose(tab, "Today's Cargo")
+  tab.click("Give up")
+  expect voyage_name(tab) == "Cargo of 2027-03-02" and tab.count(css(".stowed")) == 0
+}
+
+test "nothing asks once the bill has been shown, or about the bosun's stow" {
+  tab = open_game()
+  finish(tab, costly_stow)
+  if each(false, true) { tab.click("Bosun's stow") } else { tab.press("escape") }
+  if each(false, true) { tab.press("r") } else { choose(tab, "Maiden Voyage") }
+  expect tab.count(css("dialog")) == 0 and tab.is_focused("Drop") and fees(tab) == "$0"
 }

@@ -27,6 +27,7 @@ pub var is_bosuns = false
 
 // The column of each drop, from its release until the game is over or given up.
 var drops: List<Column> = []
+pub live is_under_way = not @drops.is_empty()
 
 pub var hook = Hook.holding
 pub var remark: Text = remarks.opening
@@ -65,7 +66,7 @@ pub fn end() {
 }
 
 pub fn start(take chosen: Charter) {
-  end()
+  if @is_under_way { panic("a game under way has to be given up first") }
   panels.close()
   playback.stop()
   @loading = chosen.start_loading()

@@ -1,7 +1,7 @@
 // The first route's cargo, as (port, length), is
 // (5, 1), (4, 2), (1, 1), (4, 1), (3, 1), (3, 1), (2, 2), (1, 2), (5, 1) and (2, 2).
 import test_tabs { css, wait }
-import ./player { aim_at, cell_of, drop_at, fees, number, open_game }
+import ./player { aim_at, cell_of, drop_at, fees, give_up, number, open_game }
 
 with test_tabs
 
@@ -82,7 +82,7 @@ test "the marker's color says whether a drop is free, costly or bad" {
     expect tab.count(css(".{tone} > .marker")) == 1
   }
 
-  tab.click("Start over")
+  give_up(tab)
   drop_at(tab, [0, 1, 3])
   aim_at(tab, 3)
   expect tab.texts(css(".label")) == ["+$100"] and tab.count(css(".costly > .marker")) == 1

@@ -1,15 +1,16 @@
 // Which dialog is open. The game's clock stops while one is.
 import icons { Icon }
 import widgets/dialog
+import ./charters { Charter }
 
-pub type Panel = bill | voyages | help
+pub type Panel = bill | voyages | help | give_up(next: Charter)
 
 pub var current: Panel? = none
 
 // This is true for as long as a double click may take.
 pub var has_just_closed = false
 
-pub fn open(panel: Panel) { @current = panel }
+pub fn open(take panel: Panel) { @current = panel }
 
 pub fn close() {
   if @current is none { return }
@@ -26,9 +27,12 @@ action note_closing() {
 }
 
 // Space may still be down from before this opened, and its repeats would press the focused button.
-pub view PanelDialog(children: view(), ...dialog) {
+pub view PanelDialog(children: view(), on.close, ...dialog) {
   <dialog.Dialog
-    on.close={close()}
+    on.close={
+      close()
+      on.close()
+    }
     on.keydown={if event.repeat and event.key == " " { event.prevent_default() }}
     ...
   >

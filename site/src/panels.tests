@@ -1,5 +1,5 @@
 import test_tabs { BrowserTab, css, role, wait }
-import ./player { costly_stow, fees, finish, open_game }
+import ./player { costly_stow, drop_at, fees, finish, open_game }
 
 with test_tabs
 
@@ -62,7 +62,33 @@ test "Space drops at once after a dialog has closed, and so does a click after s
   expect tab.count(css(".stowed")) == 1
 
   tab.press("r")
+  tab.click("Give up")
+  wait(1s)
+
+  // No game is under way now, so this opens no dialog.
+  tab.press("r")
   tab.click(role(:img, "The ship"))
   wait(1s)
   expect tab.texts(css(".stowed")) == ["5"]
+}
+
+test "a double click neither answers the question that it opens, nor drops after answering it" {
+  set_time_limit(120s)
+  tab = open_game()
+  (width, height) = each((1280, 800), (390, 780))
+  tab.resize(width, height)
+  drop_at(tab, [0])
+  for place in 1..=8 {
+    if place > 1 { tab.click("Voyages") }
+    tab.double_click(
+      if place > 1 { css("dialog li:nth-child({place}) button") } else { "Start over" }
+    )
+    wait(600ms)
+    tab.double_click("Keep playing")
+    wait(1s)
+    expect tab.count(role(:dialog)) == 0 and tab.count(css(".stowed")) == 1 and fees(tab) == "$0"
+  }
+
+  tab.press("r")
+  double_click_drops_nothing(tab, "Give up")
 }

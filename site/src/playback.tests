@@ -1,5 +1,5 @@
 import test_tabs { BrowserTab, becomes_true, css, wait }
-import ./player { cell_of, costly_stow, drop_at, fees, fees_by_port, open_game, status }
+import ./player { cell_of, costly_stow, drop_at, fees, fees_by_port, give_up, open_game, status }
 
 with test_tabs
 
@@ -97,7 +97,7 @@ test "the lorries at the second port drive off with its containers, and no other
 test "a voyage that was left paused doesn't pause the next one" {
   tab = sail_costly_stow()
   tab.click("Pause")
-  tab.click("Start over")
+  give_up(tab)
   drop_at(tab, costly_stow)
   tab.click("Set sail")
   expect tab.is_visible("Pause")

@@ -40,6 +40,12 @@ pub fn choose(tab: BrowserTab, name: Str) {
   tab.click(css(".ticket", showing: name))
 }
 
+// Starts over, and agrees to give up the game that's under way.
+pub fn give_up(tab: BrowserTab) {
+  tab.click("Start over")
+  tab.click("Give up")
+}
+
 pub fn voyage_name(tab: BrowserTab) -> Text { tab.texts(css("header hgroup p")).join("") }
 pub fn status(tab: BrowserTab) -> Text { tab.texts(css("footer [role=status]")).join("") }
 pub fn fees(tab: BrowserTab) -> Text { tab.texts(css(".fees")).join("") }

@@ -1,12 +1,12 @@
 import test_tabs { css, open_tab, role, wait }
-import ./player { costly_stow, drop_at, fees, open_game, position }
+import ./player { costly_stow, drop_at, fees, give_up, open_game, position }
 
 with test_tabs
 
 test "starting over clears the hold and the fees, even halfway through a bad drop" {
   tab = open_game()
   drop_at(tab, [2, 2])
-  tab.click("Start over")
+  give_up(tab)
   wait(3s)
   expect tab.count(css(".stowed")) == 0 and fees(tab) == "$0"
   expect tab.texts(css(".carried")) == ["5"] and tab.count(css(".marker")) == 1
@@ -18,6 +18,7 @@ test "R in the middle of a voyage goes back to the quay, and no bill follows" {
   tab.press("space")
   wait(5s)
   tab.press("r")
+  tab.click("Give up")
   wait(40s)
   expect tab.count(role(:dialog)) == 0 and tab.count(css(".parked, .sign")) == 0
   expect tab.is_visible("Fees due") and tab.is_focused("Drop")

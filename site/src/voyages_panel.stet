@@ -24,14 +24,14 @@ pub view VoyagesPanel() {
 }
 
 view Ticket(charter: Charter, name: Str) {
-  live is_current = charter == game.charter
+  live is_current = charter.is_same_voyage(game.charter)
 
   <li>
     <button
       class="plain ticket sky-{charter.sky.name}"
       aria-current={if @is_current { "true" }}
       autofocus={@is_current}
-      on.click={controls.begin(charter)}
+      on.click={controls.choose_voyage(charter)}
     >
       <Thumbnail columns={charter.columns} tiers={charter.tiers}/>
       <strong>{name}</strong>

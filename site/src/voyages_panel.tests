@@ -1,7 +1,7 @@
 import test_tabs { BrowserTab, css, open_tab, wait }
 import ./player {
-  aim_at, choose, clean_stow, costly_stow, drop_at, fees, finish, load_anyhow, open_game, par_stow,
-  position, records, voyage_name,
+  aim_at, choose, clean_stow, costly_stow, drop_at, fees, finish, give_up, load_anyhow, open_game,
+  par_stow, position, records, voyage_name,
 }
 
 with test_tabs
@@ -44,6 +44,7 @@ test "choosing a voyage while a container is falling starts it with an empty hol
   tab = open_game()
   tab.press("space")
   choose(tab, "Gale Warning")
+  tab.click("Give up")
   wait(2s)
   expect tab.count(css(".stowed")) == 0 and tab.count(css(".queue li")) == 23
   expect tab.texts(css(".par")) == ["$300"]
@@ -88,6 +89,7 @@ test "Space drops after the list has been used, by the mouse or by the keys" {
 
   tab.press_in("Voyages", "enter")
   tab.press_in(css(".ticket", showing: "Night Shift"), "space")
+  tab.press_in("Give up", "space")
   drop_at(tab, [0])
   expect voyage_name(tab) == "Night Shift" and tab.count(css(".stowed")) == 1
 }
@@ -101,7 +103,7 @@ test "a record has the whole bill, and the stars that it earned against par" {
   drop_at(tab, [1, 2] + par_stow[1..])
   expect records(tab) is ([_, _, "Best $150", ..], ["2 of 3 stars"])
 
-  tab.click("Start over")
+  give_up(tab)
   drop_at(tab, par_stow)
   expect records(tab) is ([_, _, "Best $100", ..], ["3 of 3 stars"])
 }
@@ -109,7 +111,7 @@ test "a record has the whole bill, and the stars that it earned against par" {
 test "a loading that's given up earns no record" {
   tab = open_game()
   drop_at(tab, costly_stow[..9])
-  tab.click("Start over")
+  give_up(tab)
   expect first_record(tab) == "Not sailed yet"
 }
 
