@@ -1,4 +1,4 @@
-import test_tabs { css, wait }
+import test_tabs { BrowserTab, css, role, wait }
 import ./player { aim_at, costly_stow, drop_at, fees, fees_by_port, open_game, position, status }
 
 with test_tabs
@@ -98,4 +98,29 @@ test "a click that's made without a pointer, as by a screen reader, drops a cont
   tab.fire_event("Drop", "click", detail: "0")
   wait(1s)
   expect tab.count(css(".stowed")) == 1
+}
+
+// What a screen reader calls each container in this list.
+fn listed(tab: BrowserTab, list: Str) -> List<Text> {
+  List.filled_by(
+    tab.count(css("{list} li")),
+    at => tab.name_of(css("{list} li:nth-child({at + 1})")),
+  )
+}
+
+test "containers that were left ashore are shown in order, until she sails" {
+  tab = open_game()
+  drop_at(tab, [3, 1, 1, 3, 5, 1])
+  expect listed(tab, ".ashore") == ["2 cells for port 2", "2 cells for port 1"]
+  expect tab.is_visible(role(:list, "Left ashore")) and fees(tab) == "$900"
+
+  drop_at(tab, [0])
+  for _ in 0..2 {
+    expect tab.texts(css(".ashore .length-2")) == ["2", "1", "2"] and fees(tab) == "$1,300"
+    expect tab.count(css(".ashore li")) == 3 and not tab.screen().contains("clear")
+    tab.reload()
+  }
+
+  tab.click("Set sail")
+  expect tab.count(css(".ashore")) == 0
 }
