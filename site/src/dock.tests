@@ -1,5 +1,9 @@
+import random
 import test_tabs { BrowserTab, css, role, wait }
-import ./player { aim_at, costly_stow, drop_at, fees, fees_by_port, open_game, position, status }
+import ./charters { Route }
+import ./player {
+  aim_at, choose, costly_stow, drop_at, fees, fees_by_port, number, open_game, position, status,
+}
 
 with test_tabs
 
@@ -123,4 +127,49 @@ test "containers that were left ashore are shown in order, until she sails" {
 
   tab.click("Set sail")
   expect tab.count(css(".ashore")) == 0
+}
+
+// Each container is in the hold, or else it's ashore, on the crane or in the queue, in the order
+// that it came.
+fn expect_each_shown_once(tab: BrowserTab, cargo: [Container]) {
+  elsewhere = cargo.filter(it => tab.count(css(".stowed[data-id='{it.id}']")) == 0)
+  expect tab.count(css(".stowed")) + elsewhere.size == cargo.size
+
+  (ashore, queue) = (listed(tab, ".ashore"), listed(tab, ".queue"))
+  carried = tab.texts(css(".carried")).map(port => {
+    cells = (number(tab, css(".carried .side"), "width") / 60.0).round().to_int_clamped()
+    "{cells.with_noun("cell")} for port {port}"
+  })
+
+  expect ashore + carried + queue
+    == elsewhere.map(it => "{it.length.with_noun("cell")} for port {it.port.number()}")
+  expect tab.has_text(css("footer"), "The quay is clear") == (ashore + queue).is_empty()
+}
+
+test "until she sails, every container is shown in just one place" {
+  set_time_limit(120s)
+  tab = open_game()
+  (route, seed) = each((Route.maiden, 0), (:maiden, 1), (:bridges, 2), (:night_shift, 3))
+  choose(tab, route.title)
+  var rng = random.new(seed)
+  while tab.count(css(".carried")) == 1 {
+    wait(100ms * rng.below(30))
+    tab.press("space")
+
+    // It's falling, then it has landed, and then it may be on its way back to the crane.
+    for _ in 0..3 {
+      wait(350ms)
+      expect_each_shown_once(tab, route.charter().cargo())
+    }
+  }
+}
+
+test "the quay is clear once the last container has left it, if none is ashore" {
+  tab = open_game()
+  drop_at(tab, costly_stow[..8])
+  for column in costly_stow[8..] {
+    expect_each_shown_once(tab, Route.maiden.charter().cargo())
+    drop_at(tab, [column])
+    expect tab.is_visible("The quay is clear")
+  }
 }
