@@ -12,8 +12,7 @@ It's one page of HTML and SVG, written in Stet. Stet's pages are experimental, a
 
 SPEC.md doesn't settle these, so each says what the game does today.
 
-1. **Should containers that were left ashore stay in sight?** After the next drop, only the bill mentions them, and an empty queue says "The quay is clear".
-2. **Should one damaged record cost the others?** If any part of the saved logbook can't be read, the game starts an empty one without saying so, and keeps the old text under `logbook.unread`. It could keep the records that can be read.
+1. **Should one damaged record cost the others?** If any part of the saved logbook can't be read, the game starts an empty one without saying so, and keeps the old text under `logbook.unread`. It could keep the records that can be read.
 
 ## How to play
 
@@ -24,7 +23,7 @@ Press Space, or tap the picture, to drop the container. Its number is the port w
 - A container is one to four whole cells long, and no two overlap in the hold. In the yard, one may be drawn in front of another.
 - It's aimed at the trolley's position, plus its swing, plus 0.3 seconds of its sideways speed. It settles into the nearest column, on the highest thing under it.
 - Both of its ends need support, and its middle may bridge a gap. A drop with a loose end, or over the top of the hold, goes back to the crane for **$50**.
-- If a container has no place anywhere when its turn comes, it's left ashore for **$400**.
+- If a container has no place anywhere when its turn comes, it's left ashore for **$400**. Until she sails, those ashore are shown under the queue, in the order that they were left. The quay is clear when none is in the queue or ashore, even if the last is still on the crane.
 - At each port, the crew lifts aside exactly the containers that are over a delivery, or over another that has to move, for **$100** each. A container blocks what's under it even across a gap.
 - Those go back into their own columns, in their old order. An end that has lost its support is propped with timber, for free.
 - Par is the bill of the bosun, a search that knows the whole queue and never misses. It isn't always the lowest possible, so it may be beaten. Par or better gets three stars, and up to $300 over gets two.
@@ -63,6 +62,7 @@ These hold for every hold, cargo and drop. They're about the rules' values, and 
 - That the marker outlines just the deliveries that a drop would trap.
 - That in the voyage no container jumps or vanishes, and none is carried through one in the hold.
 - That a falling container is headed for the place that the rules give, and that the ship sails only when she's loaded. These are `tested claim`s in game.stet, which the page tests check after each event.
+- That until she sails, every container is shown in just one place: the hold, the crane, the queue or ashore.
 - That the fees in the status line add up to the bill.
 - All that the page shows and does, including its figures, the numbers on the containers, held keys, double clicks, touch, saving, several tabs and six sizes of screen.
 

@@ -2,8 +2,8 @@ footer { display: flex; align-items: center; gap: 10px 24px; padding: 12px 20px;
 .news { display: grid; flex: 1; gap: 4px; min-width: 0; }
 [role="status"] { margin: 0; font-size: 1.02rem; font-weight: 600; line-height: 1.3; }
 
-.queue { --cell: 24px; display: flex; align-items: start; gap: 8px; min-width: 0; }
-.queue span { font-size: 0.8rem; line-height: 34px; color: var(--quiet); white-space: nowrap; }
+.queue, .ashore { --cell: 24px; display: flex; align-items: start; gap: 8px; min-width: 0; }
+:is(.queue, .ashore) span { font-size: 0.8rem; line-height: 34px; color: var(--quiet); white-space: nowrap; }
 
 /* The queue scrolls when it's long, so that the picture keeps its size. */
 ol { display: flex; gap: 4px; height: 42px; margin: 0 0 -8px; padding: 4px; overflow: auto; list-style: none; scrollbar-width: thin; }
@@ -22,11 +22,15 @@ li {
   line-height: 26px;
   text-align: center;
 }
-li:first-child { outline: 2px solid white; outline-offset: 1px; margin-right: 3px; }
+.queue li:first-child { outline: 2px solid white; outline-offset: 1px; margin-right: 3px; }
 .length-1 { --length: 1; }
 .length-2 { --length: 2; }
 .length-3 { --length: 3; }
 .length-4 { --length: 4; }
+
+/* Those ashore wrap, so that they're all in sight. */
+.ashore ol { flex-wrap: wrap; height: auto; margin: 0; }
+.ashore #ashore-title { color: var(--fee); }
 
 .playback { display: flex; align-items: center; gap: 8px; height: 34px; }
 .playback [aria-pressed="true"] { background: white; color: var(--ink); }
@@ -38,7 +42,7 @@ kbd { border: 1px solid; background: none; color: inherit; font-size: 0.7rem; op
 @media (max-width: 640px) {
   footer { flex-direction: column; align-items: stretch; padding: 10px 12px 14px; }
   [role="status"] { min-height: 2.6em; font-size: 0.92rem; }
-  .queue { --cell: 19px; }
+  .queue, .ashore { --cell: 19px; }
   .playback { height: 64px; }
   ol { flex-wrap: wrap; align-content: start; height: 64px; margin: 0; }
 }
@@ -46,11 +50,17 @@ kbd { border: 1px solid; background: none; color: inherit; font-size: 0.7rem; op
 /* On a phone that's on its side, this is a column beside the picture. */
 @media (max-height: 480px) and (min-width: 560px) {
   footer { flex-direction: column; align-items: stretch; width: 210px; min-height: 0; padding: 8px 12px 12px; }
-  .news { grid-template-rows: auto minmax(0, 1fr); min-height: 0; }
+  /* If there isn't room for both lists, the queue keeps a row and those ashore scroll too. */
+  .news { grid-template-rows: auto minmax(50px, 1fr); grid-auto-rows: minmax(0, auto); min-height: 0; }
   [role="status"] { min-height: 3.9em; font-size: 0.85rem; }
-  .queue { --cell: 17px; display: grid; grid-template-rows: auto minmax(0, 1fr); gap: 0; }
-  .queue span { line-height: 1.5; }
+  .queue, .ashore { --cell: 17px; display: grid; grid-template-rows: auto minmax(0, 1fr); gap: 0; }
+  :is(.queue, .ashore) span { line-height: 1.5; }
   ol { flex-wrap: wrap; align-content: start; height: 100%; margin: 0; }
+  .ashore ol { max-height: 100%; }
   .playback { flex-wrap: wrap; }
   .main { min-width: 0; font-size: 1rem; }
+}
+@media (max-height: 340px) and (min-width: 560px) {
+  footer { gap: 6px; padding-block: 2px 8px; }
+  .main { height: 44px; }
 }

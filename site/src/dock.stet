@@ -11,7 +11,12 @@ pub view Dock() {
   <footer>
     <div class="news">
       <p role="status">{news()}</p>
-      if playback.has_sailed { <PlaybackButtons/> } else { <Queue/> }
+      if playback.has_sailed {
+        <PlaybackButtons/>
+      } else {
+        <Queue/>
+        <Ashore/>
+      }
     </div>
     if controls.next_step == :drop {
       <DropButton/>
@@ -49,15 +54,31 @@ view Queue() {
 
   <div class="queue">
     <span id="queue-title">
-      if @to_come.is_empty() { "The quay is clear" } else { "Next" }
+      if not @to_come.is_empty() {
+        "Next"
+      } else if game.loading.left_ashore.is_empty() {
+        "The quay is clear"
+      } else {
+        "No more to come"
+      }
     </span>
     <ol aria-labelledby="queue-title">
-      for container in @to_come key container.id { <Waiting container={container}/> }
+      for container in @to_come key container.id { <OnQuay container={container}/> }
     </ol>
   </div>
 }
 
-view Waiting(container: Container) {
+view Ashore() {
+  if game.loading.left_ashore.is_empty() { return }
+  <div class="ashore">
+    <span id="ashore-title">"Left ashore"</span>
+    <ol aria-labelledby="ashore-title">
+      for container in game.loading.left_ashore key container.id { <OnQuay container={container}/> }
+    </ol>
+  </div>
+}
+
+view OnQuay(container: Container) {
   <li
     class="port-{container.port.name} length-{container.length}"
     aria-label="{container.length.with_noun("cell")} for port {container.port.number()}"

@@ -1,8 +1,10 @@
+import json
 import random
 import test_tabs { BrowserTab, css, role, wait }
 import ./charters { Route }
 import ./player {
-  aim_at, choose, costly_stow, drop_at, fees, fees_by_port, number, open_game, position, status,
+  aim_at, choose, costly_stow, drop_at, fees, fees_by_port, number, open_game, position, screens,
+  status,
 }
 
 with test_tabs
@@ -171,5 +173,27 @@ test "the quay is clear once the last container has left it, if none is ashore" 
     expect_each_shown_once(tab, Route.maiden.charter().cargo())
     drop_at(tab, [column])
     expect tab.is_visible("The quay is clear")
+  }
+}
+
+test "all that's ashore is in sight on any screen, apart from the queue" {
+  set_time_limit(120s)
+  tab = open_game()
+
+  // Of 60,000 random stows of Gale Warning, this one left the most ashore.
+  drops = [1, 3, 6, 2, 6, 9, 2, 6, 7, 7, 10, 10][..each(10, 12)]
+  tab.store(:local, "game", json.fill(`{"booking":{"route":"gale"},"drops":?,"stamp":""}`, drops))
+  tab.reload()
+  for (width, height) in screens {
+    tab.resize(width, height)
+    others =
+      tab.bounding_boxes(css(".game > header, .stage, [role=status], .queue ol, #main-button"))
+    for box in tab.bounding_boxes(css(".ashore li")) {
+      expect box.x + box.width <= F64(width) and box.y + box.height <= F64(height)
+      expect others.all(other => not other.overlaps(box))
+    }
+
+    button = tab.bounding_box(css("#main-button"))
+    expect button.y + button.height <= F64(height) and not tab.overflows_horizontally(css("html"))
   }
 }
