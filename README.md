@@ -8,12 +8,6 @@ Drop containers from a swaying crane into a ship that will call at five ports. T
 
 It's one page of HTML and SVG, written in Stet. Stet's pages are experimental, and this one has only been tried in Chromium.
 
-## Questions for the owner
-
-SPEC.md doesn't settle these, so each says what the game does today.
-
-1. **Should one damaged record cost the others?** If any part of the saved logbook can't be read, the game starts an empty one without saying so, and keeps the old text under `logbook.unread`. It could keep the records that can be read.
-
 ## How to play
 
 Press Space, or tap the picture, to drop the container. Its number is the port where it comes off, so keep low numbers on top. A marker shows where it would land, with what that would cost or why it can't stay there, and the queue shows what's coming. There are six routes, a cargo of the day and a random one. Press `?` for help and a slower crane.
@@ -39,6 +33,7 @@ The browser keeps your best bills, your settings and the game that's *under way*
 - Each tab plays its own game, and the one dropped in last is the one that's saved. A new tab opens on that game too. A tab that finishes or gives up the saved game forgets it, and one with any other game leaves it alone.
 - A saved game that can't be read, or whose drops couldn't have been made, is dropped. The page says why, once.
 - If the browser can't save, the page says so and play goes on. A reload then goes back to the last drop that was saved, if there is one.
+- A damaged logbook keeps every record that can be read, even if the text around it is broken or cut short. The page says so once, and keeps the old text under `logbook.unread`.
 
 ## What's proved
 
@@ -63,6 +58,7 @@ These hold for every hold, cargo and drop. They're about the rules' values, and 
 - That in the voyage no container jumps or vanishes, and none is carried through one in the hold.
 - That a falling container is headed for the place that the rules give, and that the ship sails only when she's loaded. These are `tested claim`s in game.stet, which the page tests check after each event.
 - That until she sails, every container is shown in just one place: the hold, the crane, the queue or ashore.
+- That a damaged logbook keeps the records that can be read.
 - That the fees in the status line add up to the bill.
 - All that the page shows and does, including its figures, the numbers on the containers, held keys, double clicks, touch, saving, several tabs and six sizes of screen.
 

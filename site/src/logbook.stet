@@ -4,6 +4,7 @@ import ./charters { Charter, Route }
 import ./rating { Stars }
 
 pub data Best { total: Int, stars: Stars }
+pub Best is Json
 
 pub data Logbook { best: Map<Text, Best> = Map() }
 pub Logbook is Json
@@ -30,4 +31,32 @@ pub fn Logbook.best_for(self, charter: Charter) -> Best? { @best.get(try charter
 
 pub fn Logbook.first_unsailed(self) -> Route? {
   Route.all.first_where(route => not @best.has(route.name))
+}
+
+// Every record that can be read in this text. Damage may have broken the JSON around a record, so
+// each pair of braces is tried by itself, with the name that's before it.
+pub fn readable_records(text: Str) -> Logbook {
+  // If the name "best" is damaged, the text reads as an empty logbook.
+  if json.try_decode<Logbook>(text) is some(whole) and not whole.best.is_empty() { return whole }
+
+  var logbook = Logbook {}, opened = List<Size>()
+  for at, byte in text.bytes {
+    if byte == '{' { opened.push(at) }
+    if byte != '}' { continue }
+    start = opened.pop() else continue
+    name = name_ending(text[..start]) else continue
+    best = json.try_decode<Best>(text[start..=at]) else continue
+    logbook.enter(name, best)
+  }
+
+  logbook
+}
+
+// The name in a text that ends with `"name":`.
+fn name_ending(text: Str) -> Str? {
+  unclosed = try (try text.trim().strip_suffix(":")).trim().strip_suffix(`"`)
+  name = try unclosed.cut_last('"').1
+
+  // If its first quote was lost, this has run back into whatever came before.
+  if name.has(':') { none } else { name }
 }

@@ -23,3 +23,24 @@ test "the next route to sail is the first that has no record, until they all hav
   for route in Route.all { logbook.enter(route.name, best) }
   expect logbook.first_unsailed() is none
 }
+
+test "one wrong byte, or a cut, costs no record but the one that it's in" {
+  members = [`"maiden":{"total":0,"stars":3}`, `"2027-03-01":{"total":1250,"stars":1}`]
+  text = `{"best":{` + members.join(",") + "}}"
+  whole = json.decode<Logbook>(text)
+  for at in 0..text.size {
+    for wrong in ["", "x", `"`, `{`, `}`, ":", ",", `\`, "é"] {
+      for rest in [text[at + 1..], ""] {
+        damaged = text[..at] + wrong + rest
+        found = readable_records(damaged)
+        for i, key in ["maiden", "2027-03-01"] {
+          if damaged.contains(members[i]) { expect found.best.get(key) == whole.best.get(key) }
+        }
+      }
+    }
+  }
+}
+
+test "a record whose name is damaged isn't kept under another" {
+  expect readable_records(`{"best":{maiden":{"total":0,"stars":3}}}`) == Logbook {}
+}

@@ -5,21 +5,53 @@ import storage
 import widgets/toasts
 import ./charters { Booking }
 import ./hold { Column }
-import ./logbook { Best, Logbook }
+import ./logbook { Best, Logbook, readable_records }
 import ./progress { LastDrop, Progress, last_drop }
 
 pub data Settings { has_slow_crane: Bool = false, is_muted: Bool = false }
 Settings is Json
 
+const logbook_key = "logbook"
+
 live settings_slot = storage.slot("settings", Settings {})
-live logbook_slot = storage.slot("logbook", Logbook {})
+live logbook_slot = storage.slot(logbook_key, Logbook {}, from_text: logbook_in)
 
 pub live settings = @settings_slot.value
 pub live logbook = @logbook_slot.value
 
-pub fn record(key: Str, entry: Best) { @logbook_slot.change(it => it.enter(key, entry)) }
 pub fn set_slow_crane(is_slow: Bool) { @settings_slot.change(it => it.has_slow_crane = is_slow) }
 pub fn set_muted(is_muted: Bool) { @settings_slot.change(it => it.is_muted = is_muted) }
+
+pub fn record(key: Str, entry: Best) {
+  mend_logbook()
+  @logbook_slot.change(it => it.enter(key, entry))
+}
+
+fn logbook_in(text: Str) -> Logbook? { readable_records(text) }
+
+// The damaged text that the player has been told of, which stays if there's no room to mend it.
+var damage_told: Text? = none
+
+task check_logbook { mend_logbook() }
+
+// Sets a damaged logbook's text aside, and leaves just the records that can be read in its place.
+fn mend_logbook() {
+  text = Storage.get(:local, logbook_key) else return
+  readable = readable_records(text)
+  if json.try_decode<Logbook>(text) == readable { return }
+
+  if Storage.set(:local, "{logbook_key}.unread", text) {
+    _ = Storage.set_if_unchanged(:local, logbook_key, text, json.encode(readable))
+  }
+
+  if @damage_told == text { return }
+  @damage_told = text
+  if readable.best.is_empty() {
+    return warn("None of your logbook could be read, so it starts afresh.")
+  }
+
+  warn("A record in your logbook couldn't be read. All that could be read are kept.")
+}
 
 // The game isn't in a slot, since a slot is the same in every tab and each plays its own game.
 const game_key = "game"

@@ -44,16 +44,34 @@ table Entry    | text: Str {
 
 fn Entry.is_readable(self) -> Bool { self is :sound | :spaced | :from_a_later }
 
+fn logbook_of(entries: [Entry], is_cut_short: Bool) -> Text {
+  members = List.filled_by(entries.size, at => "\"{Route.all[at].name}\":{entries[at].text}")
+  `{"best":{` + members.join(",") + (if is_cut_short { `,"gale":{"total":1` } else { "}}" })
+}
+
 test "whatever is wrong with the others, every record that can be read is kept" (
-  entries: [Entry; 3],
+  entries: [Entry; 5],
   is_cut_short: Bool,
 ) {
-  members = List.filled_by(3, at => "\"{Route.all[at].name}\":{entries[at].text}")
-  text = `{"best":{` + members.join(",") + (if is_cut_short { `,"gale":{"total":1` } else { "}}" })
+  var expected = Logbook {}
+  for at, entry in entries {
+    if entry.is_readable() {
+      expected.enter(Route.all[at].name, Best { total: 150, stars: 2 })
+    }
+  }
+
+  expect readable_records(logbook_of(entries, is_cut_short)) == expected
+}
+
+test "each kind of damage is told once, and its text is kept" {
+  set_time_limit(120s)
+  entry = each(Entry.all)
+  (entries, is_cut_short) = each(([entry, :sound], false), ([entry, entry], true))
+  text = logbook_of(entries, is_cut_short)
   tab = open_with_logbook(text)
 
-  kept = entries.count(entry => entry.is_readable())
-  is_whole = kept == 3 and not is_cut_short
+  kept = entries.count(it => it.is_readable())
+  is_whole = kept == 2 and not is_cut_short
   told: List<Text> = if is_whole {
     []
   } else if kept == 0 {
@@ -70,6 +88,11 @@ test "whatever is wrong with the others, every record that can be read is kept" 
   for at, record in records(tab).0 {
     expect (record == "Best $150") == (entries.get(at)?.is_readable() else false)
   }
+}
+
+test "records are kept even if the name of their list is damaged" {
+  tab = open_with_logbook(`{"bxst":{"maiden":{"total":0,"stars":3}}}`)
+  expect voyage_name(tab) == "Building Bridges" and warnings(tab).size == 1
 }
 
 test "a logbook that isn't one at all is told as that" {
