@@ -197,3 +197,33 @@ test "all that's ashore is in sight on any screen, apart from the queue" {
     expect button.y + button.height <= F64(height) and not tab.overflows_horizontally(css("html"))
   }
 }
+
+const queue_front = css(".queue li:first-child")
+
+fn is_front_in_view(tab: BrowserTab) -> Bool {
+  (front, list) = (tab.bounding_box(queue_front), tab.bounding_box(css(".queue ol")))
+  list.x <= front.x
+    and front.x + front.width <= list.x + list.width
+    and list.y <= front.y
+    and front.y + front.height <= list.y + list.height
+}
+
+fn scroll_queue_to_end(tab: BrowserTab) {
+  tab.scroll_by(css(".queue ol"), 2000.0, 2000.0)
+  wait(500ms)
+  expect not is_front_in_view(tab)
+}
+
+test "a queue that's been scrolled shows its front after R, and after a drop" {
+  set_time_limit(120s)
+  tab = open_game()
+  tab.resize(390, 780)
+  choose(tab, "Gale Warning")
+  scroll_queue_to_end(tab)
+  tab.press("r")
+  expect is_front_in_view(tab) and tab.name_of(queue_front) == "1 cell for port 4"
+
+  scroll_queue_to_end(tab)
+  drop_at(tab, [0])
+  expect is_front_in_view(tab) and tab.name_of(queue_front) == "2 cells for port 3"
+}
