@@ -3,8 +3,8 @@ import random
 import test_tabs { BrowserTab, css, role, wait }
 import ./charters { Route }
 import ./player {
-  aim_at, choose, costly_stow, drop_at, fees, fees_by_port, number, open_game, position, screens,
-  status,
+  aim_at, choose, costly_stow, drop_at, fees, fees_by_port, give_up, number, open_game, position,
+  screens, status,
 }
 
 with test_tabs
@@ -226,4 +226,35 @@ test "a queue that's been scrolled shows its front after R, and after a drop" {
   scroll_queue_to_end(tab)
   drop_at(tab, [0])
   expect is_front_in_view(tab) and tab.name_of(queue_front) == "2 cells for port 3"
+}
+
+test "the queue's front comes into view at every new start or new queue, and only then" {
+  set_time_limit(120s)
+  tab = open_game()
+
+  // It scrolls down on a phone, either way up, and sideways on a tablet.
+  (width, height) = each((320, 568), (844, 390), (768, 1024))
+  tab.resize(width, height)
+  choose(tab, "Gale Warning")
+  scroll_queue_to_end(tab)
+  choose(tab, "Gale Warning")
+  expect is_front_in_view(tab)
+
+  scroll_queue_to_end(tab)
+  drop_at(tab, [1])
+  expect is_front_in_view(tab)
+
+  // This one overhangs the first, so the queue is as it was.
+  scroll_queue_to_end(tab)
+  drop_at(tab, [0])
+  tab.press("r")
+  tab.click("Keep playing")
+  expect fees(tab) == "$50" and not is_front_in_view(tab)
+
+  give_up(tab)
+  expect is_front_in_view(tab)
+
+  scroll_queue_to_end(tab)
+  choose(tab, "Surprise Cargo")
+  expect is_front_in_view(tab)
 }
