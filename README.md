@@ -10,7 +10,7 @@ It's one page of HTML and SVG, written in Stet. Stet's pages are experimental, a
 
 ## How to play
 
-Press Space, or tap the picture, to drop the container. Its number is the port where it comes off, so keep low numbers on top. A marker shows where it would land, with what that would cost or why it can't stay there, and the queue shows what's coming. There are six routes, a cargo of the day and a random one. Press `?` for help and a slower crane.
+Press Space, or tap the picture, to drop the container. Its number is the port where it comes off, so keep low numbers on top. A marker shows where it would land, with what that would cost or why it can't stay there, and the queue shows what's coming. If it's been scrolled, it goes back to its front at a new start, or when a drop changes it. There are six routes, a cargo of the day and a random one. Press `?` for help and a slower crane.
 
 ## The rules
 

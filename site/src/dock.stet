@@ -52,6 +52,12 @@ view PlaybackButtons() {
 view Queue() {
   live to_come = if game.loading.is_finished() { [] } else { game.loading.waiting[1..] }
 
+  task show_the_front {
+    restart on game.starts, @to_come
+
+    Window.scroll("queue", 0, 0)
+  }
+
   <div class="queue">
     <span id="queue-title">
       if not @to_come.is_empty() {
@@ -62,7 +68,7 @@ view Queue() {
         "No more to come"
       }
     </span>
-    <ol aria-labelledby="queue-title">
+    <ol id="queue" aria-labelledby="queue-title">
       for container in @to_come key container.id { <OnQuay container={container}/> }
     </ol>
   </div>

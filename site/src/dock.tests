@@ -240,9 +240,11 @@ test "the queue's front comes into view at every new start or new queue, and onl
   choose(tab, "Gale Warning")
   expect is_front_in_view(tab)
 
-  scroll_queue_to_end(tab)
-  drop_at(tab, [1])
-  expect is_front_in_view(tab)
+  for column in [1, 5] {
+    scroll_queue_to_end(tab)
+    drop_at(tab, [column])
+    expect is_front_in_view(tab)
+  }
 
   // This one overhangs the first, so the queue is as it was.
   scroll_queue_to_end(tab)

@@ -29,6 +29,9 @@ pub var is_bosuns = false
 var drops: List<Column> = []
 pub live is_under_way = not @drops.is_empty()
 
+// How many times a voyage has been started, since starting over may change nothing else.
+pub var starts = 0
+
 pub var hook = Hook.holding
 pub var remark: Text = remarks.opening
 
@@ -71,6 +74,7 @@ pub fn start(take chosen: Charter) {
   playback.stop()
   @loading = chosen.start_loading()
   @charter = chosen
+  @starts += 1
   @is_bosuns = false
   @hook = :holding
   @remark = remarks.opening
