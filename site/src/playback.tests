@@ -102,3 +102,11 @@ test "a voyage that was left paused doesn't pause the next one" {
   tab.click("Set sail")
   expect tab.is_visible("Pause")
 }
+
+test "a double click on Set sail just sets sail" {
+  set_time_limit(120s)
+  tab = open_game()
+  drop_at(tab, costly_stow)
+  tab.double_click("Set sail")
+  expect tab.is_visible("Pause") and status(tab) == "Sailing for Redcliff…"
+}
