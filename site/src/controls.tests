@@ -9,7 +9,7 @@ fn game_at(step: Step) -> BrowserTab {
   tab = open_game()
   drop_at(tab, if step == :drop { costly_stow[..3] } else { costly_stow[..] })
   if step is :pause | :resume | :see_bill { tab.click("Set sail") }
-  if step == :resume { tab.click("Pause") }
+  if step == :resume { tab.press("space") }
   if step == :see_bill {
     tab.click("Skip to the bill")
     tab.press("escape")

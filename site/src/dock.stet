@@ -21,7 +21,7 @@ pub view Dock() {
     if controls.next_step == :drop {
       <DropButton/>
     } else {
-      <MainButton on.click={controls.take_step()}/>
+      <MainButton on.click={controls.take_step_by_click()}/>
     }
   </footer>
 }

@@ -5,6 +5,8 @@ import ./charters { Charter }
 
 pub type Panel = bill | voyages | help | give_up(next: Charter)
 
+pub const double_click_time = 500ms
+
 pub var current: Panel? = none
 
 // This is true for as long as a double click may take.
@@ -22,7 +24,7 @@ action note_closing() {
   restart if running
 
   @has_just_closed = true
-  await sleep(500ms)
+  await sleep(double_click_time)
   @has_just_closed = false
 }
 

@@ -65,6 +65,7 @@ test "Faster plays it in under a third of the time" {
 
 test "skipping, even while paused, charges the same fees" {
   tab = sail_costly_stow()
+  wait(500ms)
   tab.click("Pause")
   tab.click("Skip to the bill")
   expect fees_by_port(tab) == ["$200", "$100", "$0", "$0", "$0"] and fees(tab) == "$300"
@@ -96,6 +97,7 @@ test "the lorries at the second port drive off with its containers, and no other
 
 test "a voyage that was left paused doesn't pause the next one" {
   tab = sail_costly_stow()
+  wait(500ms)
   tab.click("Pause")
   give_up(tab)
   drop_at(tab, costly_stow)
