@@ -33,27 +33,33 @@ pub fn Logbook.first_unsailed(self) -> Route? {
   Route.all.first_where(route => not @best.has(route.name))
 }
 
+// A pair of braces that's still open. Any pair inside it is left empty, so nothing is read twice.
+data Pair { name: Text?, inside: Text = "" }
+
 // Every record that can be read in this text. Damage may have broken the JSON around a record, so
 // each pair of braces is tried by itself, with the name that's before it.
 pub fn readable_records(text: Str) -> Logbook {
   // If the name "best" is damaged, the text reads as an empty logbook.
   if json.try_decode<Logbook>(text) is some(whole) and not whole.best.is_empty() { return whole }
 
-  var logbook = Logbook {}, opened = List<Size>()
+  var logbook = Logbook {}, opened = List<Pair>(), from = 0
   for at, byte in text.bytes {
-    if byte == '{' { opened.push(at) }
-    if byte != '}' { continue }
-    start = opened.pop() else continue
-    name = name_ending(text[..start]) else continue
-    best = json.try_decode<Best>(text[start..=at]) else continue
-    logbook.enter(name, best)
+    if byte != '{' and byte != '}' { continue }
+    piece = text[from..at]
+    from = at + 1
+    if byte == '{' {
+      if edit opened.last() is some(outer) { outer.inside.add(piece + `{}`) }
+      opened.push(Pair { name: name_ending(piece) })
+    } else if opened.pop() is some(pair) and pair.name is some(name) {
+      logbook.enter(name, json.try_decode<Best>(`{` + pair.inside + piece + `}`) else continue)
+    }
   }
 
   logbook
 }
 
 // The name in a text that ends with `"name":`.
-fn name_ending(text: Str) -> Str? {
+fn name_ending(text: Str) -> Text? {
   unclosed = try (try text.trim().strip_suffix(":")).trim().strip_suffix(`"`)
   name = try unclosed.cut_last('"').1
 

@@ -44,3 +44,8 @@ test "one wrong byte, or a cut, costs no record but the one that it's in" {
 test "a record whose name is damaged isn't kept under another" {
   expect readable_records(`{"best":{maiden":{"total":0,"stars":3}}}`) == Logbook {}
 }
+
+test "a record is found among braces of any depth, without delay" {
+  text = `"a":{`.repeat(200_000) + `"maiden":{"total":0,"stars":3}` + `}`.repeat(200_000)
+  expect readable_records(text).best.keys() == ["maiden"]
+}
