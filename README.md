@@ -10,7 +10,7 @@ It's one page of HTML and SVG, written in Stet. Stet's pages are experimental, a
 
 ## How to play
 
-Press Space, or tap the picture, to drop the container. Its number is the port where it comes off, so keep low numbers on top. A marker shows where it would land, with what that would cost or why it can't stay there, and the queue shows what's coming. If it's been scrolled, it goes back to its front at a new start, or when a drop changes it. There are six routes, a cargo of the day and a random one. Press `?` for help and a slower crane.
+Press Space, or tap the picture, to drop the container. Its number is the port where it comes off, so keep low numbers on top. A marker shows where it would land, with what that would cost or why it can't stay there, and the queue shows what's coming and how many are in it. If it's been scrolled, it goes back to its front at a new start, or when a drop or an undo changes it. Neither the marker's label nor a fee tag covers a stowed container's number. Press B to ask the bosun, or U to undo, each for a fee. There are six routes, a cargo of the day and a random one. Press `?` for help and a slower crane.
 
 ## The rules
 
@@ -24,12 +24,28 @@ Press Space, or tap the picture, to drop the container. Its number is the port w
 
 A key that's held acts once. For half a second after a dialog closes, a click or a tap drops nothing, since it may be the rest of a double click. For the same reason, one doesn't pause the voyage for half a second after another has set sail. Space always acts at once.
 
+## Second thoughts
+
+**Ask the bosun (B), $25.** He plans the rest of the loading from the hold as it stands. He marks a firm place for the container on the crane, with a solid frame and an anchor, and gives his *figure*: the bill he'd finish with, counting every fee so far, this one included. You still have to hit the place.
+
+- The mark and the figure stay until that container is stowed, anywhere, or you undo. Asking again meanwhile does nothing. A bad drop leaves the mark, and adds its $50 to the figure.
+- A screen reader is told the place and the figure. It counts columns from 1 at the left, and tiers from 1 at the floor.
+- With an empty hold, the figure is par plus the fees so far. With three containers or fewer to load, counting the crane's, it's the lowest possible. Otherwise it may be beaten.
+- He keeps his word. If you keep asking, stow where he says and undo nothing, neither his figure nor your bill ever exceeds an earlier figure, except by advice and bad drops since.
+
+**Undo (U), $50.** The container stowed last goes back on the crane, which sweeps on.
+
+- The hold, the queue and those ashore are as they were just before it landed, so the lifts and strandings that it caused leave the bill. Fees for bad drops, advice and undos always stay.
+- Each press undoes one more, back to an empty hold. It works after the last drop too, until she sails, and again if a reload brings her back ready to sail.
+
+Neither acts, or costs anything, while a container is falling or returning from a bad drop, in a dialog, at sea, in the bosun's stow, or with nothing to act on. Using either puts the focus on the main button, so that Space goes on dropping. Their fees are due at once, and count toward the stars, but not toward par or the marker's price. Each time she's fully loaded, that bill counts for the logbook, and an undo never takes a best away.
+
 ## What's kept
 
-The browser keeps your best bills, your settings and the game that's *under way*. A game is under way from the release of its first container until its bill is first shown. The bosun's stow never is.
+The browser keeps your best bills, your settings and the game that's *under way*. A game is under way from its first release or its first advice until its bill is first shown, even if it's undone to an empty hold. The bosun's stow never is. Advice and undos are saved as drops are, so they count as drops in the rules below.
 
 - Start over, or choosing another voyage, asks before it's given up, with the clock stopped. Escape or a click outside means "Keep playing". Choosing the same voyage goes back to it. Surprise Cargo is always another voyage, and so is another day's cargo.
-- After a reload, it comes back as it was, and the crane starts its sweep afresh. A container that was falling has landed where it was headed, fee and all, and a ship that had sailed is ready to sail again. A day's cargo counts for its own date.
+- After a reload, it comes back as it was, with the bosun's mark, his word and all that could be undone, and the crane starts its sweep afresh. A container that was falling has landed where it was headed, fee and all, and a ship that had sailed is ready to sail again. A day's cargo counts for its own date.
 - Each tab plays its own game, and the one dropped in last is the one that's saved. A new tab opens on that game too. A tab that finishes or gives up the saved game forgets it, and one with any other game leaves it alone.
 - A saved game that can't be read, or whose drops couldn't have been made, is dropped. The page says why, once.
 - If the browser can't save, the page says so and play goes on. A reload then goes back to the last drop that was saved, if there is one.
