@@ -82,7 +82,7 @@ model.tests also plays whole games, in holds of every size, beside a plain grid 
 
 ## What's checked as it runs
 
-The bosun has to start from an empty hold, and a game under way has to be given up before another starts. Indexes and sums that the compiler couldn't prove safe are checked too. A check that fails is a panic.
+A game under way has to be given up before another starts. Indexes and sums that the compiler couldn't prove safe are checked too. A check that fails is a panic.
 
 ## The code
 

@@ -1,24 +1,26 @@
-// The bosun's stow, which sets the bill to beat. A beam search proposes a column for each
+// The bosun's search, which sets the bill to beat and gives advice. It proposes a column for each
 // container, and the game's own rules then load and price that plan.
 import ./bill { ashore_fee, lift_fee }
 import ./cargo { Container }
 import ./crane { Pose, middle_of }
+import ./hold { Column, Hold }
 import ./loading { Loading }
 
 // How many plans are kept after each container. A wider search is better, and slower.
 const beam_width = 150
 
+// With no more than this many containers to load, every plan is tried.
+const few_containers = 3
+
 // All that matters about a column for what's dropped on it later. `dug_at` has a bit for each port
 // at which any of its containers comes out, whether to be delivered or lifted aside.
 data Stack { height: Int = 0, dug_at: u8 = 0 }
 
-data Plan { stacks: List<Stack>, columns: List<Int> = [], cost: Int = 0 }
+data Plan { stacks: List<Stack>, columns: List<Column> = [], cost: Int = 0 }
 
-// Finishes this loading as the bosun would. Its hold has to be empty.
+// Finishes this loading as the bosun would.
 pub fn stow(take loading: Loading) -> Loading {
-  require loading.hold.stowed.is_empty()
-
-  for column in best_plan(loading).columns {
+  for column in plan_for(loading) {
     trolley = middle_of(column, loading.waiting[0].length)
     _ = loading.release(Pose { trolley, swing: 0, velocity: 0 })
   }
@@ -26,13 +28,26 @@ pub fn stow(take loading: Loading) -> Loading {
   loading
 }
 
+// A column for each container that's still to load, apart from any that he'd leave ashore.
+pub fn plan_for(loading: Loading) -> List<Column> { best_plan(loading).columns }
+
 fn best_plan(loading: Loading) -> Plan {
-  var plans: List<Plan> = [Plan { stacks: List.filled(loading.hold.columns, Stack {}) }]
+  var plans: List<Plan> = [Plan { stacks: stacks_in(loading.hold) }]
   for container in loading.waiting {
-    plans = most_promising(plans.flat_map(plan => plan.next_steps(container, loading.hold.tiers)))
+    plans = plans.flat_map(plan => plan.next_steps(container, loading.hold.tiers))
+    if loading.waiting.size > few_containers { plans = most_promising(plans) }
   }
 
   plans.min_by(plan => plan.cost) else panic("every plan has a next step")
+}
+
+fn stacks_in(hold: Hold) -> List<Stack> {
+  var plan = Plan { stacks: List.filled(hold.columns, Stack {}) }
+  for box in hold.stowed {
+    plan = plan.with_drop(box.container, box.column, hold.tiers) else panic("it was stowed firm")
+  }
+
+  plan.stacks
 }
 
 // Of the plans that leave the hold in the same state, only the cheapest is kept.
@@ -86,11 +101,15 @@ fn Plan.with_drop(self, container: Container, column: Int, tiers: Int) -> Plan? 
 
   own_port: u8 = 1 << Int(container.port)
   lifted_at = dug_below & (own_port - 1)
-  var stacks = @stacks
+  var stacks = copy @stacks
   for edit stack in stacks[column..end] {
     stack.height = floor + 1
     stack.dug_at |= lifted_at | own_port
   }
 
-  Plan { stacks, columns: @columns + [column], cost: @cost + lift_fee * lifted_at.count_ones() }
+  Plan {
+    stacks,
+    columns: copy @columns + [column],
+    cost: @cost + lift_fee * lifted_at.count_ones(),
+  }
 }

@@ -1,5 +1,8 @@
+import random
 import ./bill { bill_for }
 import ./cargo { Length, Port }
+import ./charters { Booking }
+import ./forecast { released }
 import ./sketches { queue_of }
 
 test "the bosun keeps room for a late port's cargo that's still to come" {
@@ -22,4 +25,51 @@ test "a plan loads without a bad drop, and costs what the search said" (boxes: [
   stowed = stow(Loading(5, 3, cargo))
   expect stowed.is_finished() and stowed.bad_drops == 0
   expect bill_for(stowed).total() == best_plan(Loading(5, 3, cargo)).cost
+}
+
+// The loading after each firm drop that there is for the next container.
+fn firm_drops(loading: Loading) -> List<Loading> {
+  next = loading.waiting[0]
+  List
+    .filled_by(loading.hold.last_start(next) + 1, column => {
+      released(loading, Pose { trolley: middle_of(column, next.length), swing: 0, velocity: 0 })
+    })
+    .filter(after => after.bad_drops == loading.bad_drops)
+}
+
+// Stows containers at random until no more than `left` are to load.
+fn part_loaded(booking: Booking, seed: Int, left: Int) -> Loading {
+  var rng = random.new(seed), loading = booking.charter().start_loading()
+  while loading.waiting.size > left {
+    choices = firm_drops(loading)
+    loading = choices[rng.below(choices.size)]
+  }
+
+  loading
+}
+
+fn lowest_bill(loading: Loading) -> Int {
+  if loading.is_finished() { return bill_for(loading).total() }
+  firm_drops(loading).map(after => lowest_bill(after)).min() else panic("it has a place")
+}
+
+type Left = Int where 0 <= it <= 10
+
+test "from any hold, a plan loads without a bad drop, and adds what the search said" (
+  booking: Booking,
+  seed: u32,
+  left: Left,
+) {
+  loading = part_loaded(booking, seed, left)
+  stowed = stow(loading)
+  expect stowed.is_finished() and stowed.bad_drops == 0
+  expect bill_for(stowed).total() == bill_for(loading).total() + best_plan(loading).cost
+}
+
+test "with three containers or fewer to load, no stow beats the bosun's" (
+  booking: Booking,
+  seed: u32,
+) {
+  loading = part_loaded(booking, seed, each(1..=3))
+  expect bill_for(stow(loading)).total() == lowest_bill(loading)
 }
