@@ -1,7 +1,7 @@
 // Loading the ship, one drop at a time.
 import ./cargo { Container }
 import ./crane { Pose, middle_of }
-import ./hold { Columns, Fit, Hold, Stowed, Tiers, lowered }
+import ./hold { Column, Columns, Fit, Hold, Stowed, Tiers, lowered }
 
 pub type Loading {
   pub readonly hold: Hold,
@@ -63,6 +63,17 @@ pub fn Loading.preview(self, pose: Pose) -> Landing? {
   Landing { box: lowered(@hold.stowed, container, column), fit: @hold.fit(container, column) }
 }
 
+// A pose that lands the next container at this column, if there is one.
+pub fn Loading.pose_over(self, column: Column) -> Pose? {
+  claim never panics
+  claim if result is some(pose) { @preview(pose)?.box.column == some(column) }
+  claim (result is none) == every pose: Pose { @preview(pose)?.box.column != some(column) }
+
+  next = try @waiting.first()
+  if column > @hold.last_start(next) { return none }
+  Pose { trolley: middle_of(column, next.length), swing: 0, velocity: 0 }
+}
+
 // Loading can always go on: some pose of the crane gives the next container a firm place.
 pub proof fn a_firm_drop_is_possible(loading: Loading) {
   require not loading.is_finished()
@@ -114,6 +125,18 @@ pub fn Loading.release(edit self, pose: Pose) -> Landing? {
   @left_ashore.extend(@waiting[..skipped])
   @waiting.remove_range(0, skipped)
   landing
+}
+
+// Whether every container is in the same place in both.
+pub spec fn Loading.is_laid_out_as(self, other: Loading) -> Bool {
+  @hold == other.hold and @waiting == other.waiting and @left_ashore == other.left_ashore
+}
+
+// Puts every container back where it was in `earlier`. The bad drops since then still count.
+pub fn Loading.go_back_to(edit self, take earlier: Loading) {
+  claim @is_laid_out_as(earlier) and @bad_drops == old @bad_drops
+
+  self = Loading { ..earlier, bad_drops: @bad_drops }
 }
 
 fn too_many_bad_drops() -> never { panic("nobody makes 2^63 bad drops") }

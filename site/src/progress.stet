@@ -2,7 +2,7 @@
 // Those are made again by the game's own rules, so no saved text can give a hold that breaks them.
 import json { Json }
 import ./charters { Booking }
-import ./crane { Pose, middle_of }
+import ./crane { Pose }
 import ./forecast { released }
 import ./hold { Column }
 import ./loading { Landing, Loading }
@@ -24,19 +24,8 @@ pub fn last_drop(start: Loading, drops: [Column]) -> LastDrop? {
 
   column = try drops.last()
   before = try replay(start, drops[..drops.size - 1])
-  pose = try pose_over(before, column)
+  pose = try before.pose_over(column)
   LastDrop { before, pose }
-}
-
-// A pose that lands the next container at this column, if there is one.
-fn pose_over(loading: Loading, column: Column) -> Pose? {
-  claim never panics
-  claim if result is some(pose) { loading.preview(pose)?.box.column == some(column) }
-  claim (result is none) == every pose: Pose { loading.preview(pose)?.box.column != some(column) }
-
-  next = try loading.waiting.first()
-  if column > loading.hold.last_start(next) { return none }
-  Pose { trolley: middle_of(column, next.length), swing: 0, velocity: 0 }
 }
 
 fn replay(start: Loading, drops: [Column]) -> Loading? {
@@ -46,7 +35,7 @@ fn replay(start: Loading, drops: [Column]) -> Loading? {
   for at, column in drops {
     invariant after_drops(start, drops[..at]) == some(loading)
 
-    pose = try pose_over(loading, column)
+    pose = try loading.pose_over(column)
     _ = loading.release(pose)
   }
 
@@ -57,7 +46,7 @@ fn replay(start: Loading, drops: [Column]) -> Loading? {
 spec fn after_drops(start: Loading, drops: [Column]) -> Loading? {
   column = drops.last() else return some(start)
   before = try after_drops(start, drops[..drops.size - 1])
-  released(before, try pose_over(before, column))
+  released(before, try before.pose_over(column))
 }
 
 // Whatever pose a drop is made from, its column is all that has to be saved. So by induction, the
