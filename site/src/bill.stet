@@ -7,18 +7,19 @@ import ./voyage { calls_of, count_lifts }
 
 pub const lift_fee = 100
 pub const bad_drop_fee = 50
+pub const advice_fee = 25
 pub const undo_fee = 50
 
 // A container can be lifted at four ports at most, so leaving it behind never costs less than that.
 pub const ashore_fee = 4 * lift_fee
 
-pub data Bill { lifts: Int, bad_drops: Int, left_ashore: Int, undos: Int = 0 }
+pub data Bill { lifts: Int, bad_drops: Int, left_ashore: Int, advice: Int = 0, undos: Int = 0 }
 
 // The bill if the ship sailed with what's aboard now, before any fee for help.
 pub fn bill_for(loading: Loading) -> Bill {
   claim result.lifts == all_lifts_due(loading.hold.footprints())
   claim result.bad_drops == loading.bad_drops and result.left_ashore == loading.left_ashore.size
-  claim result.undos == 0
+  claim result.advice == 0 and result.undos == 0
 
   calls = calls_of(loading.hold)
   spec stow = loading.hold.footprints()
@@ -32,9 +33,13 @@ pub fn bill_for(loading: Loading) -> Bill {
 }
 
 pub fn Bill.total(self) -> Int {
-  claim result == 100 * @lifts + 50 * @bad_drops + 400 * @left_ashore + 50 * @undos
+  claim result == 100 * @lifts + 50 * @bad_drops + 400 * @left_ashore + 25 * @advice + 50 * @undos
 
-  @lifts * lift_fee + @bad_drops * bad_drop_fee + @left_ashore * ashore_fee + @undos * undo_fee
+  @lifts * lift_fee
+    + @bad_drops * bad_drop_fee
+    + @left_ashore * ashore_fee
+    + @advice * advice_fee
+    + @undos * undo_fee
 }
 
 // Nobody pays for a lift if no container is over one for an earlier port.
