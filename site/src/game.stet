@@ -2,12 +2,11 @@
 import ./bill { bill_for }
 import ./bosun
 import ./charters { Charter, Route }
-import ./crane { Pose }
 import ./fall { Fall, retrieval_seconds }
-import ./hold { Column }
 import ./layout { crane_x }
 import ./logbook { Best }
 import ./panels
+import ./play { Move, Play }
 import ./playback
 import ./rating { stars_for }
 import ./remarks
@@ -20,14 +19,15 @@ import ./voyage { calls_of }
 pub type Hook = holding | dropping(fall: Fall, since: F64) | retrieving(fall: Fall, since: F64)
 
 pub var charter = (saved.logbook.first_unsailed() else Route.maiden).charter()
-pub var loading = @charter.start_loading()
+var play = Play(@charter.start_loading())
+pub live loading = @play.loading
 
 // This is true while the hold shows the bosun's stow, which earns the player nothing.
 pub var is_bosuns = false
 
-// The column of each drop, from its release until the game is over or given up.
-var drops: List<Column> = []
-pub live is_under_way = not @drops.is_empty()
+// Each move, until the game is over or given up. A drop is here from its release.
+var moves: List<Move> = []
+pub live is_under_way = not @moves.is_empty()
 
 // How many times a voyage has been started, since starting over may change nothing else.
 pub var starts = 0
@@ -37,7 +37,7 @@ pub var remark: Text = remarks.opening
 
 // The voyage and its bill, if the ship sailed with what's aboard now.
 pub live calls = calls_of(@loading.hold)
-pub live bill = bill_for(@loading)
+pub live bill = @play.bill()
 
 live bosuns_stow = bosun.stow(@charter.start_loading())
 pub live par = bill_for(@bosuns_stow).total()
@@ -57,14 +57,14 @@ pub live preview = if @hook == :holding { @loading.preview(@pose) } else { none 
 task resume_saved_game {
   (progress, last) = saved.take_up_game() else return
   @charter = progress.booking.charter()
-  @drops = progress.drops
-  @loading = last.before
-  settle(last.pose)
+  @moves = progress.moves
+  @play = last.before
+  settle(last.move)
 }
 
 // After this, the game is no longer under way, and a reload doesn't bring it back.
 pub fn end() {
-  @drops = []
+  @moves = []
   saved.forget_game()
 }
 
@@ -72,7 +72,7 @@ pub fn start(take chosen: Charter) {
   if @is_under_way { panic("a game under way has to be given up first") }
   panels.close()
   playback.stop()
-  @loading = chosen.start_loading()
+  @play = Play(chosen.start_loading())
   @charter = chosen
   @starts += 1
   @is_bosuns = false
@@ -83,7 +83,7 @@ pub fn start(take chosen: Charter) {
 
 pub fn show_bosuns_stow() {
   start(@charter)
-  @loading = @bosuns_stow
+  @play = Play(@bosuns_stow)
   @is_bosuns = true
   @remark = "This is how the bosun would stow her."
 }
@@ -94,9 +94,13 @@ pub fn drop() {
   @hook = :dropping(Fall { pose: @pose, landing, tiers: @charter.tiers }, @seconds)
 
   // It's saved before it lands, so that a reload can't take it back.
-  @drops.push(landing.box.column)
-  saved.keep_game(@charter.booking, @drops)
+  save(:drop(landing.box.column))
   sound.play(:release)
+}
+
+fn save(take move: Move) {
+  @moves.push(move)
+  saved.keep_game(@charter.booking, @moves)
 }
 
 pub fn set_sail() {
@@ -132,7 +136,7 @@ fn run_crane(elapsed: F64) {
 
 fn land(take fall: Fall) {
   before = @bill
-  settle(fall.pose)
+  settle(:drop(fall.landing.box.column))
   if fall.landing.fit != :firm {
     @hook = :retrieving(fall, @seconds)
     return sound.play(:bad_drop)
@@ -142,11 +146,11 @@ fn land(take fall: Fall) {
   sound.play(if @bill == before { :clean_stow } else { :costly_stow })
 }
 
-// Puts a drop into effect.
-fn settle(pose: Pose) {
-  before = copy @loading
-  landing = @loading.release(pose) else panic("a container was let go")
-  @remark = remarks.on_drop(landing, before, @loading)
+// Puts a move into effect.
+fn settle(move: Move) {
+  next = @play.after(move) else panic("only a move that can be made is offered")
+  @remark = remarks.on_move(move, @play, next)
+  @play = next
   if @loading.is_finished() { keep_record() }
 }
 

@@ -1,4 +1,5 @@
 // A loading as the player makes it, one move at a time, with the helps that can be paid for.
+import json { Json }
 import ./bill { Bill, bill_for }
 import ./hold { Column, Stowed, lowered }
 import ./loading { Loading }
@@ -7,6 +8,7 @@ import ./plan { followed }
 // A drop names the column where the container comes down, whether or not it can stay there. Asking
 // the bosun names the plan that his search proposed.
 pub type Move = drop(Column) | ask(List<Column>) | undo
+pub Move is Json
 
 // The place that the bosun has marked, and the bill that he'd finish with.
 pub data Advice { place: Stowed, figure: Int }
@@ -56,7 +58,7 @@ pub fn Play.can_ask(self) -> Bool { not @is_marked and not @loading.is_finished(
 pub fn Play.can_undo(self) -> Bool { not @earlier.is_empty() }
 
 // The play after this move. It's none if the move can't be made.
-pub fn Play.after(self, move: Move) -> Play? {
+pub fn Play.after(take self, move: Move) -> Play? {
   // No move loses or repeats a container.
   claim if result is some(next) { is_permutation(next.loading.cargo(), @loading.cargo()) }
 
@@ -67,19 +69,21 @@ pub fn Play.after(self, move: Move) -> Play? {
   }
 }
 
-fn Play.after_drop(self, column: Column) -> Play? {
+fn Play.after_drop(take self, column: Column) -> Play? {
   pose = try @loading.pose_over(column)
-  var next = copy self
-  if next.loading.release(pose)?.fit != some(:firm) { return next }
+  var next = self
+  if next.loading.preview(pose)?.fit == some(:firm) {
+    next.earlier.push(copy next.loading)
+    next.is_marked = false
+    next.plan = if next.plan.first() == column { copy next.plan[1..] } else { [] }
+  }
 
-  next.earlier.push(copy @loading)
-  next.is_marked = false
-  next.plan = if @plan.first() == column { @plan[1..] } else { [] }
+  _ = next.loading.release(pose)
   next
 }
 
 // A fresh search can do worse than an earlier one, so he keeps his plan unless this one is cheaper.
-fn Play.after_asking(self, proposal: [Column]) -> Play? {
+fn Play.after_asking(take self, proposal: [Column]) -> Play? {
   if not @can_ask() { return none }
   proposed = try @figure_for(proposal)
   plan = if @figure_for(@plan) is some(promised) and promised <= proposed {
@@ -91,7 +95,7 @@ fn Play.after_asking(self, proposal: [Column]) -> Play? {
   Play { ..self, plan, is_marked: true, times_asked: @times_asked + 1 }
 }
 
-fn Play.after_undo(self) -> Play? {
+fn Play.after_undo(take self) -> Play? {
   var next = Play { ..self, plan: [], is_marked: false, undos: @undos + 1 }
   next.loading.go_back_to(try next.earlier.pop())
   next

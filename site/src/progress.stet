@@ -1,4 +1,4 @@
-// A game that's under way, in the form that's saved. It holds no cells and no fees, just the drops.
+// A game that's under way, in the form that's saved. It holds no cells and no fees, just the moves.
 // Those are made again by the game's own rules, so no saved text can give a hold that breaks them.
 import json { Json }
 import ./charters { Booking }
@@ -6,61 +6,71 @@ import ./crane { Pose }
 import ./forecast { released }
 import ./hold { Column }
 import ./loading { Landing, Loading }
+import ./play { Move, Play }
 
-// `drops` has the column of every drop, including the bad ones and one that's still falling.
-// `stamp` is new at each save, so that two tabs which made the same drops can tell whose this is.
-pub data Progress { booking: Booking, drops: List<Column>, stamp: Text }
-pub Progress is Json { is_saved = true }
+// `moves` has every move, including bad drops, undone ones and one that's still falling.
+// `stamp` is new at each save, so that two tabs which made the same moves can tell whose this is.
+pub data Progress { booking: Booking, moves: List<Move>, stamp: Text }
 
-// A game comes back with its last drop about to land, since that may still have been falling.
-pub data LastDrop { before: Loading, pose: Pose }
+pub Progress is Json {
+  is_saved = true
+  version = 2
+  fn upgrade(take old: ProgressV1) -> Progress {
+    moves = old.drops.map(column => Move.drop(column))
+    Progress { booking: old.booking, moves, stamp: old.stamp }
+  }
+}
 
-// It's none if there are no drops, or if one of them couldn't have been made.
-pub fn last_drop(start: Loading, drops: [Column]) -> LastDrop? {
-  claim (result is none) == (drops.is_empty() or after_drops(start, drops) is none)
-  claim if result is some(last) {
-    after_drops(start, drops) == some(released(last.before, last.pose))
+// This is how a game was saved when every move was a drop.
+data ProgressV1 { booking: Booking, drops: List<Column>, stamp: Text }
+pub ProgressV1 is Json
+
+// A game comes back with its last move about to take effect, since a drop may still have been
+// falling.
+pub data LastMove { before: Play, move: Move }
+
+// It's none if there are no moves, or if one of them couldn't have been made.
+pub fn last_move(start: Loading, moves: [Move]) -> LastMove? {
+  claim (result is none) == (moves.is_empty() or after_moves(start, moves) is none)
+  claim if result is some(last) { after_moves(start, moves) == last.before.after(last.move) }
+
+  move = try moves.last()
+  before = try replay(start, moves[..moves.size - 1])
+  if before.after(move) is none { return none }
+  LastMove { before, move }
+}
+
+fn replay(start: Loading, moves: [Move]) -> Play? {
+  claim result == after_moves(start, moves)
+
+  var play = Play(start)
+  for at, move in moves {
+    invariant after_moves(start, moves[..at]) == some(play)
+
+    play = try play.after(move)
   }
 
-  column = try drops.last()
-  before = try replay(start, drops[..drops.size - 1])
-  pose = try before.pose_over(column)
-  LastDrop { before, pose }
+  play
 }
 
-fn replay(start: Loading, drops: [Column]) -> Loading? {
-  claim result == after_drops(start, drops)
-
-  var loading = copy start
-  for at, column in drops {
-    invariant after_drops(start, drops[..at]) == some(loading)
-
-    pose = try loading.pose_over(column)
-    _ = loading.release(pose)
-  }
-
-  loading
+// The play after each of these moves in turn. It's none if one couldn't have been made.
+spec fn after_moves(start: Loading, moves: [Move]) -> Play? {
+  move = moves.last() else return some(Play(start))
+  (try after_moves(start, moves[..moves.size - 1])).after(move)
 }
 
-// The loading after each of these drops in turn. It's none if one couldn't have been made.
-spec fn after_drops(start: Loading, drops: [Column]) -> Loading? {
-  column = drops.last() else return some(start)
-  before = try after_drops(start, drops[..drops.size - 1])
-  released(before, try before.pose_over(column))
-}
-
-// Whatever pose a drop is made from, its column is all that has to be saved. So by induction, the
-// columns of a game's drops give back its hold, queue, containers ashore and bad drops.
+// Whatever pose a drop is made from, its column is all that has to be saved. So by induction, a
+// game's moves give back its hold, queue, containers ashore and fees, and all else that it has.
 pub proof fn a_game_comes_back(
   start: Loading,
-  drops: [Column],
-  now: Loading,
+  moves: [Move],
+  now: Play,
   pose: Pose,
   landing: Landing,
 ) {
-  require after_drops(start, drops) == some(now) and now.preview(pose) == landing
-  claim if released(now, pose) returns next {
-    after_drops(start, drops + [landing.box.column]) == some(next)
+  require after_moves(start, moves) == some(now) and now.loading.preview(pose) == landing
+  claim if released(now.loading, pose) returns next {
+    after_moves(start, moves + [Move.drop(landing.box.column)])?.loading == some(next)
   }
 }
 

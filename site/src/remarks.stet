@@ -1,9 +1,33 @@
 // What the page says about each drop, and at each port.
-import ./bill { ashore_fee, bad_drop_fee, dollars, lift_fee }
+import ./bill { advice_fee, ashore_fee, bad_drop_fee, dollars, lift_fee, undo_fee }
 import ./loading { Landing, Loading }
+import ./play { Move, Play }
 import ./voyage { Call, calls_of, lifts_of }
 
 pub const opening = "Tap or press Space to drop. Low numbers leave first, so keep them on top."
+
+// `before` and `after` are the play on each side of this move.
+pub fn on_move(move: Move, before: Play, after: Play) -> Text {
+  match move {
+    :drop(column) => {
+      pose = before.loading.pose_over(column) else panic("the drop was made")
+      landing = before.loading.preview(pose) else panic("a container was let go")
+      on_drop(landing, before.loading, after.loading)
+    }
+    :ask(_) => {
+      advice = after.advice() else panic("he has been asked")
+      "The bosun has marked a place, for {dollars(advice_fee)}. His figure is {dollars(advice.figure)}."
+    }
+    :undo => on_undo(before.loading, after.loading)
+  }
+}
+
+fn on_undo(before: Loading, after: Loading) -> Text {
+  undone =
+    "Undone for {dollars(undo_fee)}: the {after.waiting[0].port.number()} is back on the crane"
+  freed = before.left_ashore.size - after.left_ashore.size
+  if freed == 0 { "{undone}." } else { "{undone}, with {freed} fewer ashore." }
+}
 
 // `before` and `after` are the loading on each side of this drop.
 pub fn on_drop(landing: Landing, before: Loading, after: Loading) -> Text {

@@ -26,3 +26,21 @@ test "the fees that are told add up to the bill, drop by drop and port by port" 
   expect calls_of(loading.hold).sum(call => dollars_told(on_call(call)))
     == 100 * bill_for(loading).lifts
 }
+
+fn last_remark(moves: [Move]) -> Text {
+  var play = Play(Route.maiden.charter().start_loading()), remark = ""
+  for move in moves {
+    next = play.after(move) else panic("that move can't be made")
+    (remark, play) = (on_move(move, play, next), next)
+  }
+
+  remark
+}
+
+test "advice and undos are told with their fees, and what they changed" {
+  expect last_remark([:ask([0, 2, 0, 4, 2, 3, 2, 2, 5, 4])])
+    == "The bosun has marked a place, for $25. His figure is $25."
+  expect last_remark([:drop(0), :undo]) == "Undone for $50: the 5 is back on the crane."
+  expect last_remark([:drop(3), :drop(1), :drop(1), :drop(3), :drop(5), :drop(1), :undo])
+    == "Undone for $50: the 3 is back on the crane, with 2 fewer ashore."
+}

@@ -4,9 +4,9 @@ import page
 import storage
 import widgets/toasts
 import ./charters { Booking }
-import ./hold { Column }
 import ./logbook { Best, Logbook, readable_records }
-import ./progress { LastDrop, Progress, last_drop }
+import ./play { Move }
+import ./progress { LastMove, Progress, last_move }
 
 pub data Settings { has_slow_crane: Bool = false, is_muted: Bool = false }
 Settings is Json
@@ -60,8 +60,8 @@ const game_key = "game"
 var own_game: Text? = none
 var has_failed_to_save = false
 
-pub fn keep_game(booking: Booking, drops: [Column]) {
-  text = json.encode(Progress { booking, drops, stamp: page.uuid() })
+pub fn keep_game(booking: Booking, moves: [Move]) {
+  text = json.encode(Progress { booking, moves, stamp: page.uuid() })
   is_saved = Storage.set(:local, game_key, text)
   if is_saved {
     @own_game = text
@@ -78,7 +78,7 @@ pub fn forget_game() {
 }
 
 // Makes the saved game this tab's. One that can't be played on is dropped, and the player is told.
-pub fn take_up_game() -> (Progress, LastDrop)? {
+pub fn take_up_game() -> (Progress, LastMove)? {
   text = try Storage.get(:local, game_key)
   @own_game = text
   progress = json.try_decode<Progress>(text) else {
@@ -86,7 +86,7 @@ pub fn take_up_game() -> (Progress, LastDrop)? {
     return none
   }
 
-  last = last_drop(progress.booking.charter().start_loading(), progress.drops) else {
+  last = last_move(progress.booking.charter().start_loading(), progress.moves) else {
     refuse_game("what was saved doesn't follow the rules")
     return none
   }
