@@ -7,6 +7,7 @@ import ./controls
 import ./dock { Dock }
 import ./give_up_panel { GiveUpPanel }
 import ./help_panel { HelpPanel }
+import ./helps { buy, help_commands }
 import ./panels
 import ./stage { Stage }
 import ./toolbar { carry_out, commands }
@@ -15,11 +16,13 @@ import ./voyages_panel { VoyagesPanel }
 
 view Page() {
   var keys = shortcuts.Listener()
+  var help_keys = shortcuts.Listener()
 
   <main
     class="game dark"
     on.keydown={
       if @keys.press(event, commands) is some(order) and not event.repeat { carry_out(order) }
+      if @help_keys.press(event, help_commands) is some(help) and not event.repeat { buy(help) }
     }
     on.keydown.space.prevent={if not event.repeat { controls.take_step() }}
   >

@@ -35,11 +35,18 @@ li {
 .playback { display: flex; align-items: center; gap: 8px; height: 34px; }
 .playback [aria-pressed="true"] { background: white; color: var(--ink); }
 
-.main { min-width: 210px; height: 60px; font-size: 1.2rem; font-weight: 800; touch-action: manipulation; }
+/* These keep to the foot of the page, so that Undo stays under the pointer as the dock shrinks. */
+.buttons { display: flex; flex: none; align-self: end; gap: 8px; height: 60px; margin-bottom: 6px; }
+.main { flex: 1; min-width: 210px; height: 100%; font-size: 1.2rem; font-weight: 800; touch-action: manipulation; }
 kbd { border: 1px solid; background: none; color: inherit; font-size: 0.7rem; opacity: 0.75; }
 @media (hover: none) { kbd { display: none; } }
 
+@media (max-width: 900px) {
+  footer { column-gap: 12px; }
+  .main { min-width: 150px; padding-inline: 6px; }
+}
 @media (max-width: 640px) {
+  .buttons { align-self: stretch; margin: 0; }
   footer { flex-direction: column; align-items: stretch; padding: 10px 12px 14px; }
   [role="status"] { min-height: 2.6em; font-size: 0.92rem; }
   .queue, .ashore { --cell: 19px; }
@@ -58,9 +65,11 @@ kbd { border: 1px solid; background: none; color: inherit; font-size: 0.7rem; op
   ol { flex-wrap: wrap; align-content: start; height: 100%; margin: 0; }
   .ashore ol { max-height: 100%; }
   .playback { flex-wrap: wrap; }
-  .main { min-width: 0; font-size: 1rem; }
+  .buttons { align-self: stretch; gap: 5px; margin: 0; }
+  .main { min-width: 0; padding-inline: 0; font-size: 1rem; }
+  .main:not(:only-child) kbd { display: none; }
 }
 @media (max-height: 340px) and (min-width: 560px) {
   footer { gap: 6px; padding-block: 2px 8px; }
-  .main { height: 44px; }
+  .buttons { height: 44px; }
 }

@@ -1,9 +1,10 @@
-// The bar under the picture, with the cargo that's still to come and the main button.
+// The bar under the picture, with the cargo that's still to come and the buttons that play the game.
 import icons { Icon }
 import ./bill { dollars }
 import ./cargo { Container }
 import ./controls
 import ./game
+import ./helps { HelpButtons }
 import ./playback
 import ./remarks
 
@@ -18,11 +19,14 @@ pub view Dock() {
         <Ashore/>
       }
     </div>
-    if controls.next_step == :drop {
-      <DropButton/>
-    } else {
-      <MainButton on.click={controls.take_step_by_click()}/>
-    }
+    <div class="buttons">
+      if not playback.has_sailed and not game.is_bosuns { <HelpButtons/> }
+      if controls.next_step == :drop {
+        <DropButton/>
+      } else {
+        <MainButton on.click={controls.take_step_by_click()}/>
+      }
+    </div>
   </footer>
 }
 

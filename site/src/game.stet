@@ -54,6 +54,10 @@ pub live pose = @charter.motion().pose_at(@seconds, @charter.columns)
 // Where the container would come down now. It's none unless the crane is holding one.
 pub live preview = if @hook == :holding { @loading.preview(@pose) } else { none }
 
+// The helps wait for the crane to be at rest, and end when she sails.
+live takes_help = @hook == :holding and panels.current is none and not playback.has_sailed
+pub live can_undo = @takes_help and @play.can_undo()
+
 task resume_saved_game {
   (progress, last) = saved.take_up_game() else return
   @charter = progress.booking.charter()
@@ -96,6 +100,12 @@ pub fn drop() {
   // It's saved before it lands, so that a reload can't take it back.
   save(:drop(landing.box.column))
   sound.play(:release)
+}
+
+pub fn undo() {
+  if not @can_undo { return }
+  save(:undo)
+  settle(:undo)
 }
 
 fn save(take move: Move) {

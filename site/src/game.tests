@@ -2,7 +2,7 @@ import random
 import test_tabs { BrowserTab, css, role, wait }
 import ./charters { Route }
 import ./player {
-  aim_at, amount, cell_of, choose, costly_stow, drop_at, fees, finish, game_shown, load_anyhow,
+  aim_at, amount, cell_of, choose, costly_stow, drop_at, expect_reload_changes_nothing, fees, finish, game_shown, load_anyhow,
   open_game, records, voyage_name, warnings,
 }
 
@@ -37,12 +37,6 @@ test "a bad drop that's falling at a reload is charged" {
   expect tab.count(css(".stowed")) == 1 and fees(tab) == "$50"
   expect tab.texts(css(".carried")) == ["4"]
   expect tab.attribute(css(".carried .side"), "width") == "118"
-}
-
-fn expect_reload_changes_nothing(tab: BrowserTab) {
-  before = game_shown(tab)
-  tab.reload()
-  expect game_shown(tab) == before
 }
 
 // Lets go at some moment, and reloads before or after it lands. It has to do what its marker said.

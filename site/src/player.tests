@@ -88,6 +88,12 @@ pub fn game_shown(tab: BrowserTab) -> List<Text?> {
   shown
 }
 
+pub fn expect_reload_changes_nothing(tab: BrowserTab) {
+  before = game_shown(tab)
+  tab.reload()
+  expect game_shown(tab) == before
+}
+
 // Waits until the marker's left end is at this column.
 pub fn aim_at(tab: BrowserTab, column: Int) {
   expect becomes_true(60s, () => tab.count(css(".marker[x='{column * 60}']")) == 1)

@@ -1,0 +1,10 @@
+.helps { display: flex; flex: none; gap: inherit; }
+button { flex-direction: column; gap: 0; width: 76px; height: 100%; padding: 0; line-height: 1.25; touch-action: manipulation; }
+b { color: var(--fee); font-weight: 800; }
+
+@media (max-width: 900px) {
+  button { width: 62px; font-size: 0.85rem; }
+}
+@media (max-height: 480px) and (min-width: 560px) {
+  button { width: 48px; font-size: 0.72rem; }
+}
