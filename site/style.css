@@ -7,6 +7,7 @@
   --ink: #14213a;
   --quiet: #a9b8d0;
   --fee: #ffb95a;
+  --advice: #5ff2dc;
   --steel: #d8674a;
   --cable: #14213a;
   --hull: #1d3557;
@@ -60,6 +61,9 @@
   height: 100dvh;
   background: var(--ink);
 }
+
+/* The bosun's figure is laid over the picture. */
+.picture { position: relative; }
 
 /* Toasts go in the sky, since their usual corner is over the main button. */
 .toasts { --toasts-inset: 4.5rem 1rem auto auto; }

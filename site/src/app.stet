@@ -2,6 +2,7 @@
 import widgets/shortcuts
 import widgets/toasts
 import widgets/tooltips
+import ./advice { Figure }
 import ./bill_panel { BillPanel }
 import ./controls
 import ./dock { Dock }
@@ -27,7 +28,7 @@ view Page() {
     on.keydown.space.prevent={if not event.repeat { controls.take_step() }}
   >
     <TopBar/>
-    <Stage/>
+    <div class="picture"><Stage/><Figure/></div>
     <Dock/>
     match panels.current {
       some(:bill) => <BillPanel/>

@@ -2,7 +2,7 @@
 import fields
 import extra/data_table
 import widgets/toasts
-import ./bill { Bill, ashore_fee, bad_drop_fee, dollars, lift_fee, undo_fee }
+import ./bill { Bill, advice_fee, ashore_fee, bad_drop_fee, dollars, lift_fee, undo_fee }
 import ./controls
 import ./game
 import ./panels { PanelDialog }
@@ -20,6 +20,7 @@ fn lines_of(calls: [Call], bill: Bill) -> List<Line> {
     lines.push(line("Left ashore", bill.left_ashore, ashore_fee))
   }
 
+  if bill.advice > 0 { lines.push(line("Advice", bill.advice, advice_fee)) }
   if bill.undos > 0 { lines.push(line("Undos", bill.undos, undo_fee)) }
   lines
 }

@@ -56,7 +56,9 @@ pub live preview = if @hook == :holding { @loading.preview(@pose) } else { none 
 
 // The helps wait for the crane to be at rest, and end when she sails.
 live takes_help = @hook == :holding and panels.current is none and not playback.has_sailed
+pub live can_ask = @takes_help and @play.can_ask()
 pub live can_undo = @takes_help and @play.can_undo()
+pub live advice = @play.advice()
 
 task resume_saved_game {
   (progress, last) = saved.take_up_game() else return
@@ -102,10 +104,17 @@ pub fn drop() {
   sound.play(:release)
 }
 
+pub fn ask_bosun() {
+  if @can_ask { take_help(:ask(bosun.plan_for(@loading))) }
+}
+
 pub fn undo() {
-  if not @can_undo { return }
-  save(:undo)
-  settle(:undo)
+  if @can_undo { take_help(:undo) }
+}
+
+fn take_help(move: Move) {
+  settle(move)
+  save(move)
 }
 
 fn save(take move: Move) {

@@ -1,17 +1,22 @@
 // The buttons for the helps that the player can pay for, and the keys that do the same.
 import widgets/shortcuts { Command }
-import ./bill { dollars, undo_fee }
+import ./bill { advice_fee, dollars, undo_fee }
 import ./controls
 import ./game
 
 pub table Help | caption: Str | fee: Int {
+  ask          | "Bosun"      | advice_fee
   undo         | "Undo"       | undo_fee
 }
 
-pub const help_commands: List<Command<Help>> = [Command { id: :undo, label: "Undo", keys: "u" }]
+pub const help_commands: List<Command<Help>> = [
+  Command { id: :ask, label: "Ask the bosun", keys: "b" },
+  Command { id: :undo, label: "Undo", keys: "u" },
+]
 
 fn is_offered(help: Help) -> Bool {
   match help {
+    :ask => game.can_ask
     :undo => game.can_undo
   }
 }
@@ -20,6 +25,7 @@ fn is_offered(help: Help) -> Bool {
 pub fn buy(help: Help) {
   if not is_offered(help) { return }
   match help {
+    :ask => game.ask_bosun()
     :undo => game.undo()
   }
 

@@ -1,11 +1,12 @@
 import test_tabs { BrowserTab, css, role, wait }
 import ./player {
-  aim_at, costly_stow, drop_at, expect_reload_changes_nothing, fees, finish, game_shown, number,
-  open_game, position, records, status, warnings,
+  aim_at, amount, choose, costly_stow, drop_at, expect_reload_changes_nothing, fees, finish,
+  game_shown, number, open_game, position, records, status, voyage_name,
 }
 
 with test_tabs
 
+const ask = "Ask the bosun, $25"
 const undo = "Undo, $50"
 
 fn aboard(tab: BrowserTab) -> Int { tab.count(css(".stowed")) }
@@ -14,6 +15,21 @@ fn aboard(tab: BrowserTab) -> Int { tab.count(css(".stowed")) }
 fn on_crane(tab: BrowserTab) -> (Text, Int) {
   cells = (number(tab, css(".carried .side"), "width") / 60.0).round().to_int_clamped()
   (tab.texts(css(".carried")).join(""), cells)
+}
+
+// The column and the tier of the bosun's mark. Cells are 60 by 44.
+fn mark(tab: BrowserTab) -> (Int, Int)? {
+  if tab.count(css(".bosuns-mark")) == 0 { return none }
+  (x, y) = position(tab, css(".bosuns-mark"))
+  left = x + number(tab, css(".bosuns-mark rect"), "x")
+  ((left / 60.0).floor().to_int_clamped(), (-y / 44.0).floor().to_int_clamped())
+}
+
+fn figure(tab: BrowserTab) -> Text { tab.texts(css(".figure")).join("") }
+
+fn follow_the_mark(tab: BrowserTab) {
+  (column, _) = mark(tab) else panic("he has been asked")
+  drop_at(tab, [column])
 }
 
 fn expect_asks_before_giving_up(tab: BrowserTab) {
@@ -56,7 +72,8 @@ test "undos go back to an empty hold, across a reload, and leave the game under 
 test "a loaded ship can be undone until she sails, and each full load counts for the logbook" {
   tab = open_game()
   drop_at(tab, costly_stow)
-  expect fees(tab) == "$300"
+  tab.press("b")
+  expect fees(tab) == "$300" and tab.is_disabled(ask) and mark(tab) is none
   for due in ["$350", "$200"] {
     tab.press("u")
     expect fees(tab) == due and tab.is_focused("Drop")
@@ -106,4 +123,110 @@ test "a double click on Undo is two presses" {
   tab.double_click(undo)
   wait(2s)
   expect aboard(tab) == 8 and fees(tab) == "$200"
+}
+
+test "asking with an empty hold gives par plus the fee, once, and puts the game under way" {
+  tab = open_game()
+  choose(tab, "Gale Warning")
+  tab.click(ask)
+  (shown, place) = (game_shown(tab), mark(tab))
+  expect fees(tab) == "$25" and figure(tab) == "$325" and tab.texts(css(".par")) == ["$300"]
+  expect status(tab) == "The bosun has marked a place, for $25. His figure is $325."
+
+  tab.press("b")
+  expect game_shown(tab) == shown and tab.is_disabled(ask)
+  tab.reload()
+  expect game_shown(tab) == shown and voyage_name(tab) == "Gale Warning"
+  expect place is not none and mark(tab) == place
+  expect_asks_before_giving_up(tab)
+}
+
+test "the bosun sees what the marker can't, and his mark lasts until a stow or an undo" {
+  set_time_limit(120s)
+  tab = open_game()
+  choose(tab, "Building Bridges")
+  drop_at(tab, [0, 3, 3, 5, 1, 5, 0, 4, 7])
+  expect fees(tab) == "$0" and on_crane(tab) == ("1", 3)
+  for column in [1, 4] {
+    aim_at(tab, column)
+    expect tab.count(css(".label")) == 0
+  }
+
+  tab.press("b")
+  expect mark(tab) == (4, 3) and figure(tab) == "$25"
+  drop_at(tab, [0])
+  expect mark(tab) == (4, 3) and fees(tab) == "$75" and figure(tab) == "$75"
+  expect tab.texts(css("[aria-live] > p"))
+    == ["The mark is at columns 5 to 7 from the left, tier 4. Bosun's figure $75"]
+
+  drop_at(tab, [4])
+  expect mark(tab) is none and figure(tab) == ""
+  tab.press("u")
+  tab.press("b")
+  expect mark(tab) == (4, 3) and fees(tab) == "$150" and figure(tab) == "$150"
+
+  finish(tab, [4, 2, 2])
+  expect tab.texts(css("tbody tr"))[5..] == ["Bad drops 1 $50", "Advice 2 $50", "Undos 1 $50"]
+  expect tab.texts(css(".total span")) == ["Total", "$150"]
+}
+
+test "the mark goes if its container is stowed elsewhere, or at an undo" {
+  tab = open_game()
+  tab.press("b")
+  (column, _) = mark(tab) else panic("he has been asked")
+  expect tab.texts(css("[aria-live] > p"))
+    == ["The mark is at column {column + 1} from the left, tier 1. Bosun's figure $25"]
+  drop_at(tab, [(column + 1) % 6])
+  expect mark(tab) is none and figure(tab) == ""
+
+  tab.press("b")
+  expect mark(tab) is not none
+  tab.press("u")
+  expect mark(tab) is none and figure(tab) == "" and fees(tab) == "$100"
+}
+
+test "a player who always asks and follows pays for nothing but the advice" {
+  set_time_limit(120s)
+  tab = open_game()
+  for times in 1..=10 {
+    tab.press("b")
+    expect figure(tab) == "${25 * times}"
+    follow_the_mark(tab)
+  }
+
+  finish(tab, [])
+  expect tab.texts(css("tbody tr"))[5..] == ["Advice 10 $250"]
+  expect tab.texts(css(".total span")) == ["Total", "$250"]
+  expect tab.name_of(css("dialog .stars")) == "2 of 3 stars"
+}
+
+test "the bosun keeps his word on Gale Warning, with a reload after every drop" {
+  set_time_limit(240s)
+  tab = open_game()
+  choose(tab, "Gale Warning")
+  var last = 300
+  for _ in 0..24 {
+    tab.press("b")
+    expect amount(figure(tab)) <= last + 25
+    last = amount(figure(tab))
+    follow_the_mark(tab)
+    tab.reload()
+  }
+
+  expect tab.is_visible("Set sail") and amount(fees(tab)) == last and last <= 900
+}
+
+test "a game that was saved before there were helps can be undone, but not in a fall" {
+  tab = open_game()
+  tab.store(:local, "game", `{"booking":{"route":"maiden"},"drops":[0,0,1,3,1,0,4,3],"stamp":"x"}`)
+  tab.reload()
+  expect aboard(tab) == 7 and fees(tab) == "$150"
+  tab.press("u")
+  expect aboard(tab) == 6 and on_crane(tab) == ("2", 2) and fees(tab) == "$100"
+
+  aim_at(tab, 0)
+  for key in ["space", "u", "b"] { tab.press(key) }
+  expect tab.is_disabled(ask) and tab.is_disabled(undo)
+  wait(1s)
+  expect aboard(tab) == 7 and mark(tab) is none and fees(tab) == "$100"
 }

@@ -75,7 +75,7 @@ pub fn game_shown(tab: BrowserTab) -> List<Text?> {
   var shown: List<Text?> = [tab.attribute(css(".stage"), "class")]
   for part in [
     ".game > header", "footer", ".carried", ".stowed", ".tag", "footer .length-2",
-    "footer .length-3",
+    "footer .length-3", ".advice",
   ] {
     shown.push(tab.texts(css(part)).join(" "))
   }

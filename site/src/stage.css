@@ -1,4 +1,5 @@
 .stage {
+  display: block;
   width: 100%;
   height: 100%;
   user-select: none;

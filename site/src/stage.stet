@@ -1,4 +1,5 @@
 // The picture of the game, from the back to the front. The ship stays put, and the world slides by.
+import ./advice { BosunsMark }
 import ./cargo { Port }
 import ./controls
 import ./game
@@ -75,6 +76,7 @@ view Shore() {
 view Cranes() {
   match playback.beat?.act {
     none => {
+      if game.advice is some(advice) { <BosunsMark place={advice.place}/> }
       <FeeTags/>
       <LoadingCrane/>
     }
