@@ -1,7 +1,7 @@
 import test_tabs { BrowserTab, css, role, wait }
 import ./player {
   aim_at, amount, choose, costly_stow, drop_at, expect_reload_changes_nothing, fees, finish,
-  game_shown, number, open_game, position, records, status, voyage_name,
+  game_shown, number, open_game, position, records, screens, status, voyage_name, warnings,
 }
 
 with test_tabs
@@ -229,4 +229,137 @@ test "a game that was saved before there were helps can be undone, but not in a 
   expect tab.is_disabled(ask) and tab.is_disabled(undo)
   wait(1s)
   expect aboard(tab) == 7 and mark(tab) is none and fees(tab) == "$100"
+}
+
+// Neither key does anything now, and neither button can be pressed.
+fn expect_no_help(tab: BrowserTab) {
+  before = (game_shown(tab), tab.stored(:local, "game"))
+  tab.press("b")
+  tab.press("u")
+  expect (game_shown(tab), tab.stored(:local, "game")) == before
+  expect tab.count(css(".helps button:enabled")) == 0
+}
+
+test "neither help acts while a bad drop returns, in a dialog, at sea or in the bosun's stow" {
+  set_time_limit(120s)
+  tab = open_game()
+  drop_at(tab, [0, 0])
+  expect fees(tab) == "$50"
+  expect_no_help(tab)
+  wait(2s)
+  for key in ["?", "v", "r"] {
+    expect tab.count(css(".helps button:enabled")) == 2
+    tab.press(key)
+    expect_no_help(tab)
+    tab.press("escape")
+  }
+
+  tab.press("b")
+  drop_at(tab, costly_stow[1..])
+  tab.click("Set sail")
+  expect_no_help(tab)
+  tab.click("Skip to the bill")
+  expect_no_help(tab)
+  tab.press("escape")
+  expect_no_help(tab)
+
+  // The player's advice isn't on the bosun's bill, or on the next game's.
+  tab.press("space")
+  tab.click("Bosun's stow")
+  expect_no_help(tab)
+  expect fees(tab) == "$0"
+  tab.press("r")
+  expect fees(tab) == "$0" and tab.is_disabled(undo) and not tab.is_disabled(ask)
+}
+
+test "however a help's button is pressed, nothing drops, and Space drops afterwards" {
+  set_time_limit(120s)
+  tab = open_game()
+  drop_at(tab, [0, 1])
+  (button, left, due) = each((ask, 2, "$25"), (undo, 1, "$50"))
+  match each("click", "tap", "space", "enter") {
+    "click" => tab.click(button)
+    "tap" => tab.tap(button)
+    key => tab.press_in(button, key)
+  }
+
+  wait(1s)
+  expect aboard(tab) == left and fees(tab) == due and tab.is_focused("Drop")
+  drop_at(tab, [4])
+  expect aboard(tab) == left + 1 and fees(tab) == due
+}
+
+test "a key that's held buys one help, and drops nothing" {
+  tab = open_game()
+  drop_at(tab, [0, 1])
+  key = each("u", "space", "enter")
+  if key != "u" { tab.focus(undo) }
+  tab.key_down(key)
+  for _ in 0..2 {
+    wait(1s)
+    tab.key_repeat(key)
+  }
+
+  tab.key_up(key)
+  wait(1s)
+  expect aboard(tab) == 1 and fees(tab) == "$50"
+}
+
+test "B that's held past a stow doesn't ask again" {
+  tab = open_game()
+  tab.key_down("b")
+  follow_the_mark(tab)
+  tab.key_repeat("b")
+  expect fees(tab) == "$25" and mark(tab) is none
+}
+
+test "a double click that closes a dialog buys no help that was behind it" {
+  set_time_limit(120s)
+  tab = open_game()
+  drop_at(tab, [0])
+  button = tab.bounding_box(each(ask, undo))
+  tab.press("r")
+  wait(1s)
+  box = tab.bounding_box(css("dialog"))
+  tab.point_at(css("dialog"), button.x - box.x + 20.0, button.y - box.y + 20.0)
+  tab.double_click(css("dialog"))
+  wait(1s)
+  expect tab.count(css("dialog")) == 0 and fees(tab) == "$0"
+}
+
+test "helps go on if the browser can't save, and the next save has them" {
+  tab = open_game()
+  tab.set_storage_full(true)
+  tab.press("b")
+  expect fees(tab) == "$25" and warnings(tab).size == 1
+  drop_at(tab, [0])
+  tab.set_storage_full(false)
+  tab.press("u")
+  expect_reload_changes_nothing(tab)
+  expect fees(tab) == "$75"
+}
+
+test "of two tabs, the one that had help last is the one that's saved" {
+  (first, second) = (open_game(), open_game())
+  drop_at(first, [0])
+  drop_at(second, [0, 1])
+  first.press(each("b", "u"))
+  expect aboard(second) == 2 and fees(second) == "$0"
+  expect game_shown(open_game()) == game_shown(first)
+}
+
+test "the three buttons and the figure fit any screen, clear of the hold" {
+  set_time_limit(120s)
+  tab = open_game()
+  choose(tab, each("Gale Warning", "Night Shift"))
+  tab.press("b")
+  for (width, height) in screens {
+    tab.resize(width, height)
+    boxes = tab.bounding_boxes(css(".backdrop, .advice p, .buttons button"))
+    expect boxes.size == 5 and not tab.overflows_horizontally(css("html, .buttons button"))
+    for at, box in boxes {
+      expect box.x >= 0.0 and box.x + box.width <= F64(width) and box.y + box.height <= F64(height)
+      expect boxes[..at].all(other => not other.overlaps(box))
+    }
+  }
 }
