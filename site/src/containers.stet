@@ -2,6 +2,9 @@
 import ./cargo { Container }
 import ./layout { Spot, cell_height, width_of }
 
+// The side of the square plate, in a container's middle, that has its number.
+pub const plate_size = 28.0
+
 pub view Crate(container: Container, spot: Spot, ...g) {
   <g transform={spot.transform()} ...><Paintwork container={container}/></g>
 }
@@ -20,7 +23,7 @@ pub view Paintwork(container: Container) {
     for x in [@left, -@left - 6.0] key x.round().to_int_clamped() {
       <path class="castings" d="M {x} {@top} h 6 v 6 h -6 Z M {x} {-@top - 6.0} h 6 v 6 h -6 Z"/>
     }
-    <rect class="plate" x="-14" y="-14" width="28" height="28" rx="6"/>
+    <rect class="plate" x={-plate_size / 2.0} y={-plate_size / 2.0} width={plate_size} height={plate_size} rx="6"/>
     <text y="8">"{container.port.number()}"</text>
   </g>
 }

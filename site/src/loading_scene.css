@@ -1,5 +1,5 @@
-.tag rect { fill: var(--ink); stroke: var(--fee); stroke-width: 1.5; }
-.tag text { fill: var(--fee); font-size: 12.5px; font-weight: 800; text-anchor: middle; }
+.tag rect { fill: var(--ink); stroke: var(--fee); stroke-width: 1; }
+.tag text { fill: var(--fee); font-size: 12px; font-weight: 800; text-anchor: middle; }
 
 @media (prefers-reduced-motion: no-preference) {
   .carried > :global(g) { animation: arrive 220ms ease-out; }

@@ -10,7 +10,8 @@ import ./voyage { lifts_of }
 
 live clamp = hanging_spot(game.pose, game.charter.tiers)
 
-// A tag on each container that will have to be lifted aside, with what that will cost.
+// A tag on each container that will have to be lifted aside, with what that will cost. It fits
+// between that container's number and the number of one on top.
 pub view FeeTags() {
   for box in game.loading.hold.stowed key box.container.id {
     lifts = lifts_of(box.container.id, game.calls)
@@ -19,8 +20,8 @@ pub view FeeTags() {
         class="tag"
         transform="translate({width_of(box.last_column() + 1)} {floor_of(box.tier + 1)})"
       >
-        <rect x="-41" y="-6" width="42" height="15" rx="5"/>
-        <text x="-20" y="6">{dollars(lifts * lift_fee)}</text>
+        <rect x="-41" y="-6.5" width="42" height="13" rx="5"/>
+        <text x="-20" y="4.3">{dollars(lifts * lift_fee)}</text>
       </g>
     }
   }

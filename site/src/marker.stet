@@ -1,6 +1,6 @@
 // The marker that shows where the container would land if it were let go now, and at what cost.
 import ./bill { dollars }
-import ./containers { Paintwork }
+import ./containers { Paintwork, plate_size }
 import ./fall { Fall }
 import ./forecast { Forecast, forecast }
 import ./game
@@ -74,10 +74,20 @@ view LooseEnds(box: Stowed) {
   }
 }
 
+// The lowest tier over `box` in which a label this wide is clear of every stowed container's
+// number.
+fn label_tier(box: Stowed, width: F64, stowed: [Stowed]) -> Int {
+  near = stowed.filter(it => (spot_of(it).x - spot_of(box).x).abs() <= (width + plate_size) / 2.0)
+  var tier = box.tier + 1
+  while near.any(it => it.tier == tier) { tier += 1 }
+  tier
+}
+
 view Label(box: Stowed, words: Str) {
   live width = F64(words.size) * 10.5 + 20.0
+  live tier = label_tier(box, @width, game.loading.hold.stowed)
 
-  <g class="label" transform="translate({spot_of(box).x} {floor_of(box.tier + 1) - 17.0})">
+  <g class="label" transform="translate({spot_of(box).x} {floor_of(@tier) - 17.0})">
     <rect x={-@width / 2.0} y="-12" width={@width} height="24" rx="12"/>
     <text y="6">{words}</text>
   </g>

@@ -1,7 +1,7 @@
 // The first route's cargo, as (port, length), is
 // (5, 1), (4, 2), (1, 1), (4, 1), (3, 1), (3, 1), (2, 2), (1, 2), (5, 1) and (2, 2).
 import test_tabs { css, wait }
-import ./player { aim_at, cell_of, drop_at, fees, give_up, number, open_game }
+import ./player { aim_at, cell_of, drop_at, fees, give_up, number, open_game, position }
 
 with test_tabs
 
@@ -86,4 +86,37 @@ test "the marker's color says whether a drop is free, costly or bad" {
   drop_at(tab, [0, 1, 3])
   aim_at(tab, 3)
   expect tab.texts(css(".label")) == ["+$100"] and tab.count(css(".costly > .marker")) == 1
+}
+
+test "the marker's label rises past the numbers that it would cover, and no further" {
+  tab = open_game()
+
+  // The columns are 2, 1, 0, 0, 3 and 0 high. A label's middle is 17 over the floor of its tier.
+  drop_at(tab, [4, 0, 4, 0, 4])
+  aim_at(tab, 3)
+  expect tab.texts(css(".label")) == ["Strands 2: +$800"]
+  expect position(tab, css(".label")) == (210.0, -3.0 * 44.0 - 17.0)
+
+  // Now they're 0, 1, 1, 4, 0 and 1 high, and the label is too short to reach the tall stack's.
+  give_up(tab)
+  drop_at(tab, [3, 1, 3, 3, 3, 5])
+  aim_at(tab, 4)
+  expect tab.texts(css(".label")) == ["No support"]
+  expect position(tab, css(".label")) == (300.0, -2.0 * 44.0 - 17.0)
+}
+
+test "no label or fee tag covers the number of a stowed container" {
+  set_time_limit(120s)
+  tab = open_game()
+  drops = each("4,0,4,0,4", "4,1,2,2,2", "3,1,3,2,0,0,2,2")
+  tab.store(:local, "game", `{"booking":{"route":"maiden"},"drops":[` + drops + `],"stamp":""}`)
+  tab.reload()
+  wait(1s)
+  numbers = tab.bounding_boxes(css(".stowed :is(.plate, text)"))
+  for column in 0..6 {
+    aim_at(tab, column)
+    for cover in tab.bounding_boxes(css(".label, .tag")) {
+      expect numbers.all(plate => not plate.overlaps(cover))
+    }
+  }
 }
