@@ -5,6 +5,9 @@ footer { display: flex; align-items: center; gap: 10px 24px; padding: 12px 20px;
 .queue, .ashore { --cell: 24px; display: flex; align-items: start; gap: 8px; min-width: 0; }
 :is(.queue, .ashore) span { font-size: 0.8rem; line-height: 34px; color: var(--quiet); white-space: nowrap; }
 
+#queue-title:has(small) { line-height: 17px; }
+#queue-title small { display: block; color: white; font-size: inherit; }
+
 /* The queue scrolls when it's long, so that the picture keeps its size. */
 ol { display: flex; gap: 4px; height: 42px; margin: 0 0 -8px; padding: 4px; overflow: auto; list-style: none; scrollbar-width: thin; }
 li {
@@ -50,6 +53,7 @@ kbd { border: 1px solid; background: none; color: inherit; font-size: 0.7rem; op
   footer { flex-direction: column; align-items: stretch; padding: 10px 12px 14px; }
   [role="status"] { min-height: 2.6em; font-size: 0.92rem; }
   .queue, .ashore { --cell: 19px; }
+  #queue-title small { width: 3.6em; white-space: normal; }
   .playback { height: 64px; }
   ol { flex-wrap: wrap; align-content: start; height: 64px; margin: 0; }
 }
@@ -63,6 +67,7 @@ kbd { border: 1px solid; background: none; color: inherit; font-size: 0.7rem; op
   .queue, .ashore { --cell: 17px; display: grid; grid-template-rows: auto minmax(0, 1fr); gap: 0; }
   :is(.queue, .ashore) span { line-height: 1.5; }
   ol { flex-wrap: wrap; align-content: start; height: 100%; margin: 0; }
+  #queue-title small { display: inline; white-space: nowrap; }
   .ashore ol { max-height: 100%; }
   .playback { flex-wrap: wrap; }
   .buttons { align-self: stretch; gap: 5px; margin: 0; }

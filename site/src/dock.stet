@@ -1,4 +1,5 @@
-// The bar under the picture, with the cargo that's still to come and the buttons that play the game.
+// The bar under the picture, with the cargo that's still to come and the buttons that play the
+// game.
 import icons { Icon }
 import ./bill { dollars }
 import ./cargo { Container }
@@ -65,7 +66,7 @@ view Queue() {
   <div class="queue">
     <span id="queue-title">
       if not @to_come.is_empty() {
-        "Next"
+        "Next " <small>"{@to_come.size} in the queue"</small>
       } else if game.loading.left_ashore.is_empty() {
         "The quay is clear"
       } else {

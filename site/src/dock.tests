@@ -260,3 +260,36 @@ test "the queue's front comes into view at every new start or new queue, and onl
   choose(tab, "Surprise Cargo")
   expect is_front_in_view(tab)
 }
+
+fn queue_count(tab: BrowserTab) -> List<Text> { tab.texts(css("#queue-title small")) }
+
+test "the queue's count leaves out the crane's container and those ashore" {
+  tab = open_game()
+  expect queue_count(tab) == ["9 in the queue"]
+  drop_at(tab, [3, 1, 1, 3, 5, 1])
+  expect queue_count(tab) == ["1 in the queue"]
+  tab.press("u")
+  expect queue_count(tab) == ["4 in the queue"]
+  drop_at(tab, [1, 0])
+  expect queue_count(tab) == [] and tab.is_visible("No more to come")
+}
+
+test "a small phone shows the queue's count, the whole hold and all three buttons" {
+  set_time_limit(120s)
+  tab = open_game()
+  tab.resize(320, 568)
+  choose(tab, "Gale Warning")
+  expect queue_count(tab) == ["23 in the queue"]
+  boxes = tab.bounding_boxes(css("#queue-title small, .backdrop, .buttons button"))
+  expect boxes.size == 5
+  for box in boxes {
+    expect box.x >= 0.0 and box.x + box.width <= 320.0 and box.y + box.height <= 568.0
+  }
+
+  tab.tap("Ask the bosun, $25")
+  wait(1s)
+  expect tab.count(css(".stowed")) == 0 and fees(tab) == "$25"
+  tab.press("space")
+  wait(1s)
+  expect tab.count(css(".stowed")) == 1 and queue_count(tab) == ["22 in the queue"]
+}
