@@ -1,8 +1,9 @@
 // How to play.
 import widgets/shortcuts
-import ./bill { ashore_fee, bad_drop_fee, dollars, lift_fee }
+import ./bill { advice_fee, ashore_fee, bad_drop_fee, dollars, lift_fee, undo_fee }
 import ./cargo { Container, Length, Port }
 import ./containers { Crate }
+import ./helps { help_commands }
 import ./hold { Stowed, lowered }
 import ./layout { spot_of }
 import ./panels { PanelDialog, PanelTitle }
@@ -44,6 +45,19 @@ pub view HelpPanel() {
       "Par is the bosun's bill for the same cargo. Match it for three stars, or come within "
       "{dollars(near_par)} for two."
     </p>
+    <div class="thoughts">
+      <p>
+        <strong>"Ask the bosun (B), {dollars(advice_fee)}"</strong>
+        " He plans the rest of the loading, and marks this container's place with an anchor. His "
+        "figure is the bill he'd finish with. Keep asking and hit his marks, and it grows only by "
+        "advice and bad drops."
+      </p>
+      <p>
+        <strong>"Undo (U), {dollars(undo_fee)}"</strong>
+        " The container stowed last goes back on the crane, and its lifts and any that it left "
+        "ashore come off the bill. Other fees stay. You can undo one after another, until she sails."
+      </p>
+    </div>
     <div class="settings">
       <label>
         <input
@@ -54,7 +68,8 @@ pub view HelpPanel() {
         />
         "Run the crane at half speed"
       </label>
-      <shortcuts.Sheet commands={commands}/>
+      <shortcuts.Sheet commands={help_commands}/>
+      <shortcuts.Sheet commands={commands} class="keys"/>
     </div>
   </PanelDialog>
 }

@@ -363,3 +363,10 @@ test "the three buttons and the figure fit any screen, clear of the hold" {
     }
   }
 }
+
+test "the help explains both, with their keys and prices" {
+  tab = open_game()
+  tab.press("?")
+  expect tab.texts(css(".thoughts strong")) == ["Ask the bosun (B), $25", "Undo (U), $50"]
+  expect tab.has_text(css(".settings"), "Ask the bosun") and tab.has_text(css(".settings"), "Undo")
+}
