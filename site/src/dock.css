@@ -5,7 +5,7 @@ footer { display: flex; align-items: center; gap: 10px 24px; padding: 12px 20px;
 .queue, .ashore { --cell: 24px; display: flex; align-items: start; gap: 8px; min-width: 0; }
 :is(.queue, .ashore) span { font-size: 0.8rem; line-height: 34px; color: var(--quiet); white-space: nowrap; }
 
-#queue-title:has(small) { line-height: 17px; }
+#queue-title:has(small) { line-height: 16px; }
 #queue-title small { display: block; color: white; font-size: inherit; }
 
 /* The queue scrolls when it's long, so that the picture keeps its size. */
@@ -45,7 +45,7 @@ kbd { border: 1px solid; background: none; color: inherit; font-size: 0.7rem; op
 @media (hover: none) { kbd { display: none; } }
 
 @media (max-width: 900px) {
-  footer { column-gap: 12px; }
+  footer { column-gap: 12px; min-height: 106px; }
   .main { min-width: 150px; padding-inline: 6px; }
 }
 @media (max-width: 640px) {
