@@ -23,7 +23,14 @@ pub view Paintwork(container: Container) {
     for x in [@left, -@left - 6.0] key x.round().to_int_clamped() {
       <path class="castings" d="M {x} {@top} h 6 v 6 h -6 Z M {x} {-@top - 6.0} h 6 v 6 h -6 Z"/>
     }
-    <rect class="plate" x={-plate_size / 2.0} y={-plate_size / 2.0} width={plate_size} height={plate_size} rx="6"/>
+    <rect
+      class="plate"
+      x={-plate_size / 2.0}
+      y={-plate_size / 2.0}
+      width={plate_size}
+      height={plate_size}
+      rx="6"
+    />
     <text y="8">"{container.port.number()}"</text>
   </g>
 }

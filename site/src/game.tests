@@ -2,8 +2,8 @@ import random
 import test_tabs { BrowserTab, css, role, wait }
 import ./charters { Route }
 import ./player {
-  aim_at, amount, cell_of, choose, costly_stow, drop_at, expect_reload_changes_nothing, fees, finish, game_shown, load_anyhow,
-  open_game, records, voyage_name, warnings,
+  aim_at, amount, cell_of, choose, costly_stow, drop_at, expect_reload_changes_nothing, fees,
+  finish, game_shown, load_anyhow, open_game, records, voyage_name, warnings,
 }
 
 with test_tabs

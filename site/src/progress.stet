@@ -69,8 +69,10 @@ pub proof fn a_game_comes_back(
   landing: Landing,
 ) {
   require after_moves(start, moves) == some(now) and now.loading.preview(pose) == landing
-  claim if released(now.loading, pose) returns next {
-    after_moves(start, moves + [Move.drop(landing.box.column)])?.loading == some(next)
+
+  spec move = Move.drop(landing.box.column)
+  claim if now.after(move) returns next and released(now.loading, pose) returns landed {
+    after_moves(start, moves + [move]) == next and next?.loading == some(landed)
   }
 }
 
