@@ -49,7 +49,9 @@ pub proof fn a_plan_only_adds(loading: Loading, plan: [Column], end: Loading) {
 // Bad drops don't change where a plan leads.
 pub proof fn a_plan_outlasts_bad_drops(a: Loading, b: Loading, plan: [Column], end: Loading) {
   require a.is_laid_out_as(b) and end_of(a, plan) == some(end)
-  claim end_of(b, plan) is some(other) and other.is_laid_out_as(end)
+  claim end_of(b, plan) is some(other)
+    and other.is_laid_out_as(end)
+    and other.bad_drops - b.bad_drops == end.bad_drops - a.bad_drops
 
   if plan.first() is some(column)
       and stowed_at(a, column) is some(next_a)
