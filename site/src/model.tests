@@ -2,11 +2,13 @@
 // README's rules, and calls none of the game's code.
 import random
 import ./bill { bill_for }
+import ./bosun
 import ./cargo { Container, Port }
 import ./crane { Pose }
 import ./forecast { forecast }
 import ./hold { Columns, Hold, Tiers }
 import ./loading { Loading }
+import ./play { Play }
 import ./voyage { calls_of, lifts_of, trapped_by }
 
 // The id in each cell, by its column and tier.
@@ -159,5 +161,82 @@ test "a whole game agrees with a grid of cells" (
   for call in calls {
     expect call.count(:lifted) == grid.call_at(call.port, cargo).size
     expect_alike(call.leaving, grid)
+  }
+}
+
+// The grid, the place in the cargo of the container on the crane, and the ids of those ashore.
+data Quay { grid: Grid, next: Int = 0, ashore: List<Int> = [] }
+
+fn Quay.with_stow(self, column: Int, cargo: [Container]) -> Quay {
+  var quay = copy self
+  quay.grid.put(cargo[@next], column)
+  quay.next += 1
+  while quay.next < cargo.size and not quay.grid.has_room(cargo[quay.next].length) {
+    quay.ashore.push(quay.next)
+    quay.next += 1
+  }
+
+  quay
+}
+
+fn Quay.fees(self, cargo: [Container]) -> Int {
+  100 * @grid.all_lifts(cargo).size + 400 * @ashore.size
+}
+
+// The lowest fees that any way of finishing could come to.
+fn Quay.lowest_fees(self, cargo: [Container]) -> Int {
+  length = cargo.get(@next)?.length else return @fees(cargo)
+  places = List
+    .filled_by(@grid.columns - length + 1, column => Int(column))
+    .filter(column => @grid.accepts(column, length))
+  places.map(column => @with_stow(column, cargo).lowest_fees(cargo)).min() else panic("it has room")
+}
+
+test "a game with advice and undos agrees with a grid of cells" (tiers: Tiers, seed: u32) {
+  var rng = random.new(Int(seed))
+  var cargo = List<Container>()
+  for id in 0..8 {
+    cargo.push(Container { id, port: Port.all[rng.below(5)], length: rng.below(3) + 1 })
+  }
+
+  var play = Play(Loading(5, tiers, cargo)), quay = Quay { grid: Grid { columns: 5, tiers } }
+  var earlier = List<Quay>(), fees_that_stay = 0, is_marked = false
+  for _ in 0..25 {
+    match rng.below(5) {
+      0 => {
+        expect play.can_undo() == not earlier.is_empty()
+        quay = earlier.pop() else continue
+        play = play.after(:undo) else panic("one is aboard")
+        (fees_that_stay, is_marked) = (fees_that_stay + 50, false)
+      }
+      1 => {
+        expect play.can_ask() == (quay.next < cargo.size and not is_marked)
+        play = play.after(:ask(bosun.plan_for(play.loading))) else continue
+        (fees_that_stay, is_marked) = (fees_that_stay + 25, true)
+      }
+      else => {
+        length = cargo.get(quay.next)?.length else continue
+        column = rng.below(5 - length + 1)
+        play = play.after(:drop(column)) else panic("that column is in the hold")
+        if quay.grid.accepts(column, length) {
+          earlier.push(copy quay)
+          (quay, is_marked) = (quay.with_stow(column, cargo), false)
+        } else {
+          fees_that_stay += 50
+        }
+      }
+    }
+
+    expect_alike(play.loading.hold, quay.grid)
+    expect play.loading.waiting == cargo[quay.next..]
+    expect play.loading.left_ashore.map(it => it.id) == quay.ashore
+    expect play.bill().total() == quay.fees(cargo) + fees_that_stay
+    expect (play.advice() is not none) == is_marked
+    if play.advice() is some(advice) {
+      expect quay.grid.accepts(advice.place.column, cargo[quay.next].length)
+      if cargo.size - quay.next <= 3 {
+        expect advice.figure == quay.lowest_fees(cargo) + fees_that_stay
+      }
+    }
   }
 }
