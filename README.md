@@ -47,42 +47,45 @@ The browser keeps your best bills, your settings and the game that's *under way*
 - Start over, or choosing another voyage, asks before it's given up, with the clock stopped. Escape or a click outside means "Keep playing". Choosing the same voyage goes back to it. Surprise Cargo is always another voyage, and so is another day's cargo.
 - After a reload, it comes back as it was, with the bosun's mark, his word and all that could be undone, and the crane starts its sweep afresh. A container that was falling has landed where it was headed, fee and all, and a ship that had sailed is ready to sail again. A day's cargo counts for its own date.
 - Each tab plays its own game, and the one dropped in last is the one that's saved. A new tab opens on that game too. A tab that finishes or gives up the saved game forgets it, and one with any other game leaves it alone.
-- A saved game that can't be read, or whose drops couldn't have been made, is dropped. The page says why, once.
+- A saved game that can't be read, or whose moves couldn't have been made, is dropped. The page says why, once.
 - If the browser can't save, the page says so and play goes on. A reload then goes back to the last drop that was saved, if there is one.
 - A damaged logbook keeps every record that can be read, even if the text around it is broken or cut short. The page says so once, and keeps the old text under `logbook.unread`.
 
 ## What's proved
 
-These hold for every hold, cargo and drop. They're about the rules' values, and no proof says what the page draws. The rules for a drop, the voyage and its script never panic, short of 2^63 bad drops. The rest is proved for any call that doesn't panic.
+These hold for every hold, cargo and drop. They're about the rules' values, and no proof says what the page draws. The rules for releasing a container, the voyage and its script never panic, short of 2^63 bad drops. The rest is proved for any call that doesn't panic.
 
 - **The hold** (hold.stet). Every container is inside it, rests on the floor or on another, and has an id of its own. No cell is filled twice, during loading or after any port. A drop is accepted exactly when it's low enough and both ends are supported, and a container is marked as propped exactly when an end has no support.
 - **The landing** (crane.stet). The aim is the trolley's position, plus the swing, plus 0.3 seconds of their speed, to a thousandth of a cell. A container goes to the column nearest its aim. The proof starts from those three numbers. Working them out from the time is only tested, and so is that a tie goes to the right.
 - **Loading** (loading.stet, charters.stet). A drop does what its preview said, and a bad one only adds to the count of bad drops. No container is lost or repeated, and the queue keeps its order. Some pose of the crane always gives the next container a firm place, and only one that has none is left ashore. That the crane ever reaches such a pose is only tested, and so is that a voyage gets the hold and the cargo that it lists.
 - **Blocking** (blocking.stet). A container is lifted exactly when it isn't for this port and is over one that's delivered or lifted. Nothing is pulled from under a container that stays, and no crew could get a port's deliveries out of the same hold with fewer lifts.
 - **The voyage** (voyage.stet). The five ports come in order, and each takes its own containers and no others. Those that weren't in the way don't move. Those that were go back into their own columns, in their old order, as low as they can. The ship ends empty.
-- **The bill** (bill.stet, reckoning.stet). It's $100 for each of the voyage's lifts, $50 for each bad drop and $400 for each container left ashore. There are no lifts if no container is over one for an earlier port.
+- **The bill** (bill.stet, reckoning.stet). It's $100 for each of the voyage's lifts, $50 for each bad drop, $400 for each container left ashore, $25 for each advice and $50 for each undo. There are no lifts if no container is over one for an earlier port.
 - **The marker's price** (forecast.stet). It's what the drop then adds to the bill, from any pose that lands there. A firm drop adds $100 for each port at which that container is in the way, and $400 for each that it strands, so no drop lowers the bill. Which containers the marker outlines is only tested.
+- **An undo** (play.stet). It gives back exactly the hold, the queue and those ashore from just before the last stow that stands, whatever advice, bad drops or undone stows came between. It costs $50, takes back no fee for a bad drop or a help, ends any advice, and is refused only when no stow of the player's stands. No move loses or repeats a container, and a drop is charged nothing for help.
+- **The bosun's word** (play.stet, plan.stet). Advice costs $25, moves nothing, and can't be had again while it stands. The mark is a firm place for the container on the crane. A stow anywhere ends it, and a bad drop keeps it and adds $50 to the figure. Until you stow elsewhere or undo, his figure rises only by the fees for advice and bad drops, the bill is never over it, and the two are equal once she's loaded. That holds whatever plans his search proposes. That it proposes one that works, and how good that is, are only tested.
 - **Each port's script** (script.stet). It lifts aside and delivers just the containers that the rules do, once each, and puts back those that it lifted, last first. Its count of lifts ends at the bill's. The order in which they come out, where they're carried, and that the five scripts are played in order, are only tested.
-- **A saved game** (progress.stet, charters.stet). Its text reads back as the same voyage and drops. The columns of a game's drops give back its hold, queue, containers ashore and bad drops, whatever poses they were made from. A list of drops is refused exactly when it's empty, or has one that no pose could have made. Any other gives a hold and a queue that keep the rules above. That the page saves each drop, and takes up or forgets the right game, is only tested.
+- **A saved game** (progress.stet, charters.stet). Its text reads back as the same voyage and moves: each drop's column, each undo, and the plan proposed at each advice. Those give back its hold, queue, containers ashore, fees, advice and all that can be undone, whatever poses the drops were made from. A list of moves is refused exactly when it's empty, or has one that the rules refuse. Any other gives a hold and a queue that keep the rules above. That the page saves each move, takes up or forgets the right game, and reads one that was saved before there were helps, is only tested.
 - **Stars and records** (rating.stet, logbook.stet). The stars are as the rules say, for a given bill and par. An entry is kept, with its own stars, exactly when it's the first for its voyage or has a lower bill, and no other record changes. That the page enters the right bill and stars, under the right voyage, and finds them again, is only tested.
 
 ## What's only tested
 
 - The crane's motion, and that it gives a fair chance at every column: a third of a second within half a minute, from each of four starting times.
-- The bosun's search: that it finishes with no bad drop, and each route's par.
+- The bosun's search: that it finishes from any hold with no bad drop, each route's par, that his figure for an empty hold is par plus the fees, and that it's the lowest possible for the last three containers.
+- That neither help acts in a fall, in a dialog, at sea or in the bosun's stow.
 - That the marker outlines just the deliveries that a drop would trap.
 - That in the voyage no container jumps or vanishes, and none is carried through one in the hold.
 - That a falling container is headed for the place that the rules give, and that the ship sails only when she's loaded. These are `tested claim`s in game.stet, which the page tests check after each event.
 - That until she sails, every container is shown in just one place: the hold, the crane, the queue or ashore.
 - That a damaged logbook keeps the records that can be read.
-- That the fees in the status line add up to the bill.
+- That the fees in the status line add up to the bill, in a game without helps.
 - All that the page shows and does, including its figures, the numbers on the containers, held keys, double clicks, touch, saving, several tabs and six sizes of screen.
 
-model.tests also plays whole games, in holds of every size, beside a plain grid of cells that shares no code with the rules. The sounds are run in tests, but nothing checks how they sound.
+model.tests also plays whole games, in holds of every size, and others with advice and undos, beside a plain grid of cells that shares no code with the rules. The sounds are run in tests, but nothing checks how they sound.
 
 ## What's checked as it runs
 
-A game under way has to be given up before another starts. Indexes and sums that the compiler couldn't prove safe are checked too. A check that fails is a panic.
+A game under way has to be given up before another starts. Each move that the page makes has to be one that the rules allow, and the plan behind a mark has to work. Indexes and sums that the compiler couldn't prove safe are checked too. A check that fails is a panic.
 
 ## The code
 
@@ -91,12 +94,13 @@ It's all in site/src.
 | Files | What they have |
 |-|-|
 | cargo, hold, blocking, crane, loading, voyage, bill | The rules |
+| play, plan | The player's moves, with advice and undos, and where the bosun's plan leads |
 | reckoning | What a stow owes, worked out another way for the proofs |
 | charters, bosun, rating, logbook, forecast, remarks | The voyages, par, records, and what's said about them |
 | progress | A game as it's saved, and how it's played back from that |
 | layout, fall, script, carry, yard | Where things are drawn, and how they move |
 | game, playback, controls, panels, saved, sound | The state |
-| stage, ship, gantry, containers, marker, harbors, weather, *_scene | The picture |
-| app, top_bar, toolbar, dock, stars, *_panel | The bars and the dialogs |
+| stage, ship, gantry, containers, marker, advice, harbors, weather, *_scene | The picture |
+| app, top_bar, toolbar, dock, helps, stars, *_panel | The bars and the dialogs |
 
 The page uses Stet's look, icons, dialog, toasts, tooltips, shortcuts and data_table. Space is handled outside widgets/shortcuts, since it has to act as the key goes down, ignore repeats, and still press whichever other button has the focus. The question before giving up is a dialog like the others, and not `dialog.confirm`, so that it stops the clock and ignores a held Space as they do.
