@@ -289,6 +289,17 @@ test "however a help's button is pressed, nothing drops, and Space drops afterwa
   expect aboard(tab) == left + 1 and fees(tab) == due
 }
 
+test "a click on a help that's disabled leaves the focus on the main button" {
+  set_time_limit(120s)
+  tab = open_game()
+  (row, button) = (tab.bounding_box(css(".helps")), tab.bounding_box(undo))
+  tab.point_at(css(".helps"), button.x - row.x + 20.0, 20.0)
+  tab.pointer_down()
+  tab.pointer_up()
+  wait(1s)
+  expect tab.is_focused("Drop") and aboard(tab) == 0 and fees(tab) == "$0"
+}
+
 test "a key that's held buys one help, and drops nothing" {
   tab = open_game()
   drop_at(tab, [0, 1])
