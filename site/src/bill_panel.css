@@ -7,3 +7,7 @@ hgroup p { margin: 0; color: var(--quiet); }
 .choices { display: flex; flex-wrap: wrap; gap: 8px; }
 .choices button { flex: 1 auto; padding-inline: 8px; }
 .choices .primary { flex-basis: 100%; height: 44px; font-weight: 800; }
+
+@media (max-width: 360px) {
+  .bill { padding-inline: 14px; }
+}

@@ -103,3 +103,13 @@ test "Space that's held on See the bill leaves the bill open" {
   tab.key_up("space")
   expect tab.texts(css("dialog h2")) == ["$300 over par"]
 }
+
+test "the bill's fees aren't cut off on a small phone" {
+  set_time_limit(120s)
+  tab = open_game()
+  tab.resize(320, 568)
+  tab.press("b")
+  finish(tab, costly_stow)
+  wait(1s)
+  expect tab.bounding_box(css("table")).width <= tab.bounding_box(css(".total")).width
+}
