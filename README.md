@@ -10,7 +10,7 @@ It's one page of HTML and SVG, written in Stet. Stet's pages are experimental, a
 
 ## How to play
 
-Press Space, or tap the picture, to drop the container. Its number is the port where it comes off, so keep low numbers on top. A marker shows where it would land, with what that would cost or why it can't stay there, and the queue shows what's coming and how many are in it. If it's been scrolled, it goes back to its front at a new start, or when a drop or an undo changes it. Neither the marker's label nor a fee tag covers a stowed container's number. Press B to ask the bosun, or U to undo, each for a fee. There are six routes, a cargo of the day and a random one. Press `?` for help and a slower crane.
+Press Space, or tap the picture, to drop the container. Its number is the port where it comes off, so keep low numbers on top. A marker shows where it would land, with what that would cost or why it can't stay there, and the queue shows what's coming and how many are in it. If it's been scrolled, it goes back to its front at a new start, or when a drop or an undo changes it. Neither the marker's label nor a fee tag covers a stowed container's number, and the label stays under the hanging container. Press B to ask the bosun, or U to undo, each for a fee. There are six routes, a cargo of the day and a random one. Press `?` for help and a slower crane. The bill opens at its top, with the stars in view.
 
 ## The rules
 
@@ -28,7 +28,7 @@ A key that's held acts once. For half a second after a dialog closes, a click or
 
 **Ask the bosun (B), $25.** He plans the rest of the loading from the hold as it stands. He marks a firm place for the container on the crane, with a solid frame and an anchor, and gives his *figure*: the bill he'd finish with, counting every fee so far, this one included. You still have to hit the place.
 
-- The mark and the figure stay until that container is stowed, anywhere, or you undo. Asking again meanwhile does nothing. A bad drop leaves the mark, and adds its $50 to the figure.
+- The figure is shown under the hold. It and the mark stay until that container is stowed, anywhere, or you undo. Asking again meanwhile does nothing. A bad drop leaves the mark, and adds its $50 to the figure.
 - A screen reader is told the place and the figure. It counts columns from 1 at the left, and tiers from 1 at the floor.
 - With an empty hold, the figure is par plus the fees so far. With three containers or fewer to load, counting the crane's, it's the lowest possible. Otherwise it may be beaten.
 - He keeps his word. If you keep asking, stow where he says and undo nothing, neither his figure nor your bill ever exceeds an earlier figure, except by advice and bad drops since.
@@ -40,6 +40,22 @@ A key that's held acts once. For half a second after a dialog closes, a click or
 
 Neither acts, or costs anything, while a container is falling or returning from a bad drop, in a dialog, at sea, in the bosun's stow, or with nothing to act on. Using either puts the focus on the main button, so that Space goes on dropping. Their fees are due at once, and count toward the stars, but not toward par or the marker's price. Each time she's fully loaded, that bill counts for the logbook, and an undo never takes a best away.
 
+## Links
+
+"Copy result" ends with a link to the voyage that was played. It's the page's whole address, with no other query or fragment.
+
+| Voyage | The link ends in |
+|-|-|
+| A route | `?voyage=` and `maiden`, `bridges`, `breeze`, `long_haul`, `night_shift` or `gale` |
+| A day's cargo | Its date, as in `?voyage=2026-12-25`. Any real date will do, past or future, and its best counts for that date |
+| A Surprise Cargo | The number that it was drawn from, 0 to 999999999, as in `?voyage=surprise-12345`. It keeps no best |
+
+Opening a link starts that voyage, with an empty hold, no fees and nothing to click first. Its ship, cargo, weather and par are the sender's, whatever the reader's date, time zone or logbook. Other parts of the address are ignored.
+
+- **A link never throws away a game under way,** so that's the one time that it doesn't start at once. The saved game comes back first. If it's on the link's voyage, even a Surprise Cargo, you just play on. If it's on another, the page asks before it's given up.
+- A name has to be spelled just as it's copied, so `Gale` and `surprise-007` name nothing. Then the page warns "That link doesn't name a voyage.", and opens as it would without the link. Of two `voyage`s, the first counts.
+- The link stays in the address for as long as you're on its voyage, so a reload stays there too. Once you start another voyage, answer "Keep playing" or have been warned, the address loses its query and fragment, and a reload doesn't follow the link again.
+
 ## What's kept
 
 The browser keeps your best bills, your settings and the game that's *under way*. A game is under way from its first release or its first advice until its bill is first shown, even if it's undone to an empty hold. The bosun's stow never is. Advice and undos are saved as drops are, so they count as drops in the rules below.
@@ -47,7 +63,7 @@ The browser keeps your best bills, your settings and the game that's *under way*
 - Start over, or choosing another voyage, asks before it's given up, with the clock stopped. Escape or a click outside means "Keep playing". Choosing the same voyage goes back to it. Surprise Cargo is always another voyage, and so is another day's cargo.
 - After a reload, it comes back as it was, with the bosun's mark, his word and all that could be undone, and the crane starts its sweep afresh. A container that was falling has landed where it was headed, fee and all, and a ship that had sailed is ready to sail again. A day's cargo counts for its own date.
 - Each tab plays its own game, and the one dropped in last is the one that's saved. A new tab opens on that game too. A tab that finishes or gives up the saved game forgets it, and one with any other game leaves it alone.
-- A saved game that can't be read, or whose moves couldn't have been made, is dropped. The page says why, once.
+- A saved game that can't be read, whose moves couldn't have been made, or whose Surprise Cargo couldn't have been drawn, is dropped. The page says why, once.
 - If the browser can't save, the page says so and play goes on. A reload then goes back to the last drop that was saved, if there is one.
 - A damaged logbook keeps every record that can be read, even if the text around it is broken or cut short. The page says so once, and keeps the old text under `logbook.unread`.
 
