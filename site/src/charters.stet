@@ -11,6 +11,13 @@ pub type Sky = morning | noon | sunset | night | gale
 // All that it takes to draw up a voyage's charter again.
 pub type Booking = route(Route) | daily(time.Date) | surprise(seed: Int)
 
+// A Surprise Cargo is drawn from a number below this.
+pub const surprise_seeds = 1_000_000_000
+
+pub fn Booking.is_offered(self) -> Bool {
+  if self is :surprise(seed) { 0 <= seed < surprise_seeds } else { true }
+}
+
 pub fn Booking.charter(self) -> Charter {
   claim result.booking == self
 
@@ -23,7 +30,7 @@ pub fn Booking.charter(self) -> Charter {
 
 pub data Charter {
   booking: Booking,
-  // The name under which its best bill is saved. It's none for a voyage that never comes again.
+  // The name under which its best bill is saved. It's none for a surprise, which keeps no best.
   record_key: Text?,
   title: Text,
   columns: Columns,

@@ -2,7 +2,7 @@
 import locale
 import time
 import ./bill { dollars }
-import ./charters { Charter, Route, daily, surprise }
+import ./charters { Charter, Route, daily, surprise, surprise_seeds }
 import ./controls
 import ./game
 import ./panels { PanelDialog, PanelTitle }
@@ -11,7 +11,7 @@ import ./stars { StarRow }
 
 pub view VoyagesPanel() {
   var today = locale.local_date(Clock.now()) else time.date(Clock.now())
-  var seed = Random.below(1_000_000_000)
+  var seed = Random.below(surprise_seeds)
 
   <PanelDialog aria-label="Voyages" class="voyages">
     <PanelTitle>"Voyages"</PanelTitle>
