@@ -2,6 +2,7 @@
 import fields
 import extra/data_table
 import widgets/toasts
+import ./address
 import ./bill { Bill, advice_fee, ashore_fee, bad_drop_fee, dollars, lift_fee, undo_fee }
 import ./controls
 import ./game
@@ -80,7 +81,7 @@ action copy_result() {
   skip if running
 
   text = postcard(game.charter.title, game.loading.hold, game.bill.total(), game.par)
-  if await Clipboard.write(text) {
+  if await Clipboard.write("{text}\n{address.link_for(game.charter.booking)}") {
     toasts.show("Copied, with a picture of your hold.", kind: :success)
   } else {
     toasts.show("This browser wouldn't copy it.", kind: :error)

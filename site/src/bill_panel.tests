@@ -1,5 +1,5 @@
 import test_tabs { css, role, wait }
-import ./player { choose, costly_stow, fees, finish, open_game, par_stow, status }
+import ./player { choose, copied_link, costly_stow, fees, finish, open_game, par_stow, status }
 
 with test_tabs
 
@@ -32,7 +32,7 @@ test "the bill lists bad drops and cargo that was left ashore" {
   expect tab.name_of(css("dialog .stars")) == "1 of 3 stars"
 }
 
-test "the copied result has the bill and a picture of the hold" {
+test "the copied result has the bill, a picture of the hold and a link" {
   tab = open_game()
   finish(tab, costly_stow)
   tab.click("Copy result")
@@ -43,7 +43,15 @@ test "the copied result has the bill and a picture of the hold" {
     🟨🟨⬛🟥🟥⬛
     🟩🟦⬛🟨🟨⬛
     🟪🟦🟦🟥🟩⬛
+    https://page.test/?voyage=maiden
     """
+}
+
+test "the copied link keeps the page's path, and no other query or fragment" {
+  tab = open_game()
+  tab.visit("/games/first%20port/?from=chat#top?voyage=gale")
+  finish(tab, costly_stow)
+  expect copied_link(tab) == "https://page.test/games/first%20port/?voyage=maiden"
 }
 
 test "the bill can be closed and opened again, and trying again starts afresh" {

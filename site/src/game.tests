@@ -135,6 +135,8 @@ test "a saved game that can't be played on is dropped, and the player is told wh
     (`{"booking":{"route":"maiden"},"drops":[-1],"stamp":""}`, "can't be read"),
     (`{"booking":{"route":"maiden"},"drops":[],"stamp":""}`, "doesn't follow the rules"),
     (`{"booking":{"route":"maiden"},"drops":[0,5,1],"stamp":""}`, "doesn't follow the rules"),
+    (`{"booking":{"surprise":-1},"drops":[0],"stamp":""}`, "doesn't follow the rules"),
+    (`{"booking":{"surprise":1000000000},"drops":[0],"stamp":""}`, "doesn't follow the rules"),
   )
   tab.store(:local, "game", text)
   tab.reload()

@@ -123,6 +123,12 @@ pub fn finish(tab: BrowserTab, columns: [Int]) {
   tab.click("Skip to the bill")
 }
 
+// Copies the result from the bill, and gives its last line.
+pub fn copied_link(tab: BrowserTab) -> Text {
+  tab.click("Copy result")
+  tab.copied()?.lines().last() else panic("nothing was copied")
+}
+
 // A stow of the first route that costs nothing.
 //
 //     . . 1-1 . .

@@ -86,6 +86,12 @@ pub fn take_up_game() -> (Progress, LastMove)? {
     return none
   }
 
+  // No link could name any other voyage.
+  if not progress.booking.is_offered() {
+    refuse_game("what was saved doesn't follow the rules")
+    return none
+  }
+
   last = last_move(progress.booking.charter().start_loading(), progress.moves) else {
     refuse_game("what was saved doesn't follow the rules")
     return none
