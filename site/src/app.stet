@@ -2,10 +2,12 @@
 import widgets/shortcuts
 import widgets/toasts
 import widgets/tooltips
+import ./address
 import ./advice { Figure }
 import ./bill_panel { BillPanel }
 import ./controls
 import ./dock { Dock }
+import ./game
 import ./give_up_panel { GiveUpPanel }
 import ./help_panel { HelpPanel }
 import ./helps { buy, help_commands }
@@ -14,6 +16,11 @@ import ./stage { Stage }
 import ./toolbar { carry_out, commands }
 import ./top_bar { TopBar }
 import ./voyages_panel { VoyagesPanel }
+
+task open_first_voyage {
+  game.resume_saved_game()
+  await address.follow_link()
+}
 
 view Page() {
   var keys = shortcuts.Listener()

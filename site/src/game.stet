@@ -60,7 +60,7 @@ pub live can_ask = @takes_help and @play.can_ask()
 pub live can_undo = @takes_help and @play.can_undo()
 pub live advice = @play.advice()
 
-task resume_saved_game {
+pub fn resume_saved_game() {
   (progress, last) = saved.take_up_game() else return
   @charter = progress.booking.charter()
   @moves = progress.moves

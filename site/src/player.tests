@@ -27,11 +27,12 @@ pub fn number(tab: BrowserTab, target: Str, attribute: Str) -> F64 {
 
 // Opens the game at ten frames a second, which is enough to aim and much quicker to test. It's
 // muted, since sound would move the test to Chromium.
-pub fn open_game() -> BrowserTab {
+pub fn open_game(address: Str = "/", time_zone: Str = "UTC") -> BrowserTab {
   tab = open_blank_tab()
+  tab.set_time_zone(time_zone)
   tab.set_frame_rate(10)
   tab.store(:local, "settings", `{"is_muted":true}`)
-  tab.visit("/")
+  tab.visit(address)
   tab
 }
 
