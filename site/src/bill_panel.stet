@@ -33,7 +33,10 @@ fn line(item: Str, count: Int, fee_each: Int) -> Line {
 pub view BillPanel() {
   live total = game.bill.total()
 
-  <PanelDialog aria-label="The bill" class="bill">
+  // The focus starts on a button at the foot, which would scroll a long bill past its stars.
+  task show_the_stars { Window.scroll("bill", 0, 0) }
+
+  <PanelDialog id="bill" aria-label="The bill" class="bill">
     <hgroup>
       if game.is_bosuns {
         <h2>"The bosun's bill"</h2>

@@ -1,5 +1,7 @@
-import test_tabs { css, role, wait }
-import ./player { choose, copied_link, costly_stow, fees, finish, open_game, par_stow, status }
+import test_tabs { BrowserTab, css, role, wait }
+import ./player {
+  choose, copied_link, costly_stow, drop_at, fees, finish, open_game, par_stow, status,
+}
 
 with test_tabs
 
@@ -120,4 +122,31 @@ test "the bill's fees aren't cut off on a small phone" {
   finish(tab, costly_stow)
   wait(1s)
   expect tab.bounding_box(css("table")).width <= tab.bounding_box(css(".total")).width
+}
+
+fn is_in_view(tab: BrowserTab, target: Str) -> Bool {
+  (box, frame) = (tab.bounding_box(target), tab.bounding_box(role(:dialog)))
+  max(frame.y, 0.0) <= box.y and box.y + box.height <= min(frame.y + frame.height, 568.0)
+}
+
+test "a long bill opens at its stars on a small phone, each time, and scrolls to its buttons" {
+  set_time_limit(120s)
+  tab = open_game()
+  tab.resize(320, 568)
+  tab.press("b")
+  drop_at(tab, [3, 3, 1])
+  tab.press("u")
+  finish(tab, [1, 1, 3, 5, 1, 0])
+  for _ in 0..2 {
+    wait(1s)
+    expect tab.name_of(css("dialog .stars")) == "1 of 3 stars"
+    expect tab.texts(css("dialog h2")) == ["$1,425 over par"]
+    expect is_in_view(tab, css("dialog .stars")) and is_in_view(tab, css("dialog h2"))
+    expect tab.is_focused("Next: Building Bridges")
+
+    tab.scroll_by(css("dialog h2"), 0.0, 600.0)
+    expect is_in_view(tab, css(".total")) and is_in_view(tab, css("dialog .choices"))
+    tab.press("escape")
+    tab.press("space")
+  }
 }

@@ -5,7 +5,7 @@ import ./fall { Fall }
 import ./forecast { Forecast, forecast }
 import ./game
 import ./hold { Fit, Stowed, has_footing }
-import ./layout { cell_height, cell_width, floor_of, spot_of, width_of }
+import ./layout { cell_height, cell_width, clearance, floor_of, spot_of, width_of }
 import ./loading { Landing }
 import ./voyage { trapped_by }
 
@@ -83,11 +83,16 @@ fn label_tier(box: Stowed, width: F64, stowed: [Stowed]) -> Int {
   tier
 }
 
+// The y of the highest that a label's middle goes. A long container that tilts as it swings still
+// passes over it.
+fn label_ceiling(tiers: Int) -> F64 { floor_of(tiers) - clearance + 14.0 }
+
 view Label(box: Stowed, words: Str) {
   live width = F64(words.size) * 10.5 + 20.0
   live tier = label_tier(box, @width, game.loading.hold.stowed)
+  live y = max(floor_of(@tier) - 17.0, label_ceiling(game.charter.tiers))
 
-  <g class="label" transform="translate({spot_of(box).x} {floor_of(@tier) - 17.0})">
+  <g class="label" transform="translate({spot_of(box).x} {@y})">
     <rect x={-@width / 2.0} y="-12" width={@width} height="24" rx="12"/>
     <text y="6">{words}</text>
   </g>

@@ -1,6 +1,8 @@
 // The first route's cargo, as (port, length), is
 // (5, 1), (4, 2), (1, 1), (4, 1), (3, 1), (3, 1), (2, 2), (1, 2), (5, 1) and (2, 2).
 import test_tabs { css, wait }
+import ./charters { Route }
+import ./layout { hanging_spot }
 import ./player { aim_at, cell_of, drop_at, fees, give_up, number, open_game, position }
 
 with test_tabs
@@ -118,5 +120,35 @@ test "no label or fee tag covers the number of a stowed container" {
     for cover in tab.bounding_boxes(css(".label, .tag")) {
       expect numbers.all(plate => not plate.overlaps(cover))
     }
+  }
+}
+
+test "Too high is clear of the hanging container and of every number, all through a sweep" {
+  set_time_limit(120s)
+  tab = open_game()
+  drop_at(tab, [0, 1, 3, 1, 0, 4, 3, 3, 3])
+  tab.resize(1280, 760)
+  var times_seen = 0
+  for _ in 0..80 {
+    wait(100ms)
+    if tab.count(css(".marker:is([x='120'], [x='180'])")) == 0 { continue }
+    expect tab.texts(css(".label")) == ["Too high"]
+    label = tab.bounding_box(css(".label"))
+    expect tab.bounding_boxes(css(".carried, .stowed .plate")).all(box => not box.overlaps(label))
+    expect not tab.bounding_box(css(".ghost .plate")).overlaps(tab.bounding_box(css(".label text")))
+    times_seen += 1
+  }
+
+  expect times_seen >= 10
+}
+
+test "the longest container swings clear of the highest label, in any weather" {
+  charter = each(Route.all).charter()
+  for tick in 0..400 {
+    spot = hanging_spot(charter.motion().pose_at(F64(tick) / 100.0, charter.columns), charter.tiers)
+
+    // Its side is 238 by 42, and a label is 24 high.
+    tilt = spot.tilt.abs().to_radians()
+    expect spot.y + 119.0 * tilt.sin() + 21.0 * tilt.cos() < label_ceiling(charter.tiers) - 12.0
   }
 }
