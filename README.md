@@ -10,7 +10,7 @@ It's one page of HTML and SVG, written in Stet. Stet's pages are experimental, a
 
 ## How to play
 
-Press Space, or tap the picture, to drop the container. Its number is the port where it comes off, so keep low numbers on top. A marker shows where it would land, with what that would cost or why it can't stay there, and the queue shows what's coming and how many are in it. If it's been scrolled, it goes back to its front at a new start, or when a drop or an undo changes it. Neither the marker's label nor a fee tag covers a stowed container's number, and the label stays under the hanging container. Press B to ask the bosun, or U to undo, each for a fee. There are six routes, a cargo of the day and a random one. Press `?` for help and a slower crane. The bill opens at its top, with the stars in view.
+Press Space, or tap the picture, to drop the container. Its number is the port where it comes off, so keep low numbers on top. A marker shows where it would land, with what that would cost or why it can't stay there, and the queue shows what's coming and how many are in it. If it's been scrolled, it goes back to its front at a new start, or when a drop or an undo changes it. Neither the marker's label nor a fee tag covers a stowed container's number, and the hanging container never covers the label. Press B to ask the bosun, or U to undo, each for a fee. There are six routes, a cargo of the day and a random one. Press `?` for help and a slower crane. The bill opens at its top, with the stars in view.
 
 ## The rules
 
@@ -82,6 +82,7 @@ These hold for every hold, cargo and drop. They're about the rules' values, and 
 - **The bosun's word** (play.stet, plan.stet). Advice costs $25, moves nothing, and can't be had again while it stands. The mark is a firm place for the container on the crane. A stow anywhere ends it, and a bad drop keeps it and adds $50 to the figure. Until you stow elsewhere or undo, his figure rises only by the fees for advice and bad drops, the bill is never over it, and the two are equal once she's loaded. That holds whatever plans his search proposes. That it proposes one that works, and how good that is, are only tested.
 - **Each port's script** (script.stet). It lifts aside and delivers just the containers that the rules do, once each, and puts back those that it lifted, last first. Its count of lifts ends at the bill's. The order in which they come out, where they're carried, and that the five scripts are played in order, are only tested.
 - **A saved game** (progress.stet, charters.stet). Its text reads back as the same voyage and moves: each drop's column, each undo, and the plan proposed at each advice. Those give back its hold, queue, containers ashore, fees, advice and all that can be undone, whatever poses the drops were made from. A list of moves is refused exactly when it's empty, or has one that the rules refuse. Any other gives a hold and a queue that keep the rules above. That the page saves each move, takes up or forgets the right game, and reads one that was saved before there were helps, is only tested.
+- **A link's name** (links.stet, charters.stet). Every route, every date and every Surprise Cargo from 0 to 999999999 has a name that reads back as that very voyage, from the name alone, and no other text reads as any. How the names are spelled, and that the page copies the right one, finds it in the address and starts its voyage, are only tested.
 - **Stars and records** (rating.stet, logbook.stet). The stars are as the rules say, for a given bill and par. An entry is kept, with its own stars, exactly when it's the first for its voyage or has a lower bill, and no other record changes. That the page enters the right bill and stars, under the right voyage, and finds them again, is only tested.
 
 ## What's only tested
@@ -93,6 +94,8 @@ These hold for every hold, cargo and drop. They're about the rules' values, and 
 - That in the voyage no container jumps or vanishes, and none is carried through one in the hold.
 - That a falling container is headed for the place that the rules give, and that the ship sails only when she's loaded. These are `tested claim`s in game.stet, which the page tests check after each event.
 - That until she sails, every container is shown in just one place: the hold, the crane, the queue or ashore.
+- That a link never loses a game under way, and that a reload doesn't follow one that's been left.
+- That the hanging container is clear of the marker's label, and that a long bill opens at its stars.
 - That a damaged logbook keeps the records that can be read.
 - That the fees in the status line add up to the bill, in a game without helps.
 - All that the page shows and does, including its figures, the numbers on the containers, held keys, double clicks, touch, saving, several tabs and six sizes of screen.
@@ -114,8 +117,9 @@ It's all in site/src.
 | reckoning | What a stow owes, worked out another way for the proofs |
 | charters, bosun, rating, logbook, forecast, remarks | The voyages, par, records, and what's said about them |
 | progress | A game as it's saved, and how it's played back from that |
+| links | How a link names a voyage |
 | layout, fall, script, carry, yard | Where things are drawn, and how they move |
-| game, playback, controls, panels, saved, sound | The state |
+| game, playback, controls, panels, saved, address, sound | The state |
 | stage, ship, gantry, containers, marker, advice, harbors, weather, *_scene | The picture |
 | app, top_bar, toolbar, dock, helps, stars, *_panel | The bars and the dialogs |
 
