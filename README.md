@@ -69,21 +69,27 @@ The browser keeps your best bills, your settings and the game that's *under way*
 
 ## What's proved
 
-These hold for every hold, cargo and drop. They're about the rules' values, and no proof says what the page draws. The rules for releasing a container, the voyage and its script never panic, short of 2^63 bad drops. The rest is proved for any call that doesn't panic.
+These rules hold for every hold, cargo and drop. Three gaps apply to them all.
+
+- No proof says what the page draws, or that it uses the right rule at the right time.
+- The proofs start from a given ship and cargo. That a route, a date or a surprise's number gives the right ship, cargo, weather and par, and the same ones after a reload or to a link's reader, is only tested.
+- Releasing a container, working out the voyage and listing the crew's moves are proved never to panic (stop with an error), short of 2^63 bad drops. The rest is proved to be right whenever it doesn't panic.
+
+The rules:
 
 - **The hold** (hold.stet). Every container is inside it, rests on the floor or on another, and has an id of its own. No cell is filled twice, during loading or after any port. A drop is accepted exactly when it's low enough and both ends are supported, and a container is marked as propped exactly when an end has no support.
-- **The landing** (crane.stet). The aim is the trolley's position, plus the swing, plus 0.3 seconds of their speed, to a thousandth of a cell. A container goes to the column nearest its aim. The proof starts from those three numbers. Working them out from the time is only tested, and so is that a tie goes to the right.
-- **Loading** (loading.stet, charters.stet). A drop does what its preview said, and a bad one only adds to the count of bad drops. No container is lost or repeated, and the queue keeps its order. Some pose of the crane always gives the next container a firm place, and only one that has none is left ashore. That the crane ever reaches such a pose is only tested, and so is that a voyage gets the hold and the cargo that it lists.
+- **The landing** (crane.stet). The aim is the trolley's position, plus the swing, plus 0.3 seconds of their speed, to a thousandth of a cell. A container goes to the column nearest its aim. Working out the position, swing and speed from the time is only tested, and so is that a tie goes to the right.
+- **Loading** (loading.stet, charters.stet). A container lands where it was predicted to, and a bad drop only adds to the count of bad drops. No container is lost or repeated, and the queue keeps its order. The container on the crane always has a *firm* place, one where it can stay, and only one that has none is left ashore. That the crane's sweep ever lets you hit that place is only tested.
 - **Blocking** (blocking.stet). A container is lifted exactly when it isn't for this port and is over one that's delivered or lifted. Nothing is pulled from under a container that stays, and no crew could get a port's deliveries out of the same hold with fewer lifts.
 - **The voyage** (voyage.stet). The five ports come in order, and each takes its own containers and no others. Those that weren't in the way don't move. Those that were go back into their own columns, in their old order, as low as they can. The ship ends empty.
 - **The bill** (bill.stet, reckoning.stet). It's $100 for each of the voyage's lifts, $50 for each bad drop, $400 for each container left ashore, $25 for each advice and $50 for each undo. There are no lifts if no container is over one for an earlier port.
-- **The marker's price** (forecast.stet). It's what the drop then adds to the bill, from any pose that lands there. A firm drop adds $100 for each port at which that container is in the way, and $400 for each that it strands, so no drop lowers the bill. Which containers the marker outlines is only tested.
-- **An undo** (play.stet). It gives back exactly the hold, the queue and those ashore from just before the last stow that stands, whatever advice, bad drops or undone stows came between. It costs $50, takes back no fee for a bad drop or a help, ends any advice, and is refused only when no stow of the player's stands. No move loses or repeats a container, and a drop is charged nothing for help.
-- **The bosun's word** (play.stet, plan.stet). Advice costs $25, moves nothing, and can't be had again while it stands. The mark is a firm place for the container on the crane. A stow anywhere ends it, and a bad drop keeps it and adds $50 to the figure. Until you stow elsewhere or undo, his figure rises only by the fees for advice and bad drops, the bill is never over it, and the two are equal once she's loaded. That holds whatever plans his search proposes. That it proposes one that works, and how good that is, are only tested.
-- **Each port's script** (script.stet). It lifts aside and delivers just the containers that the rules do, once each, and puts back those that it lifted, last first. Its count of lifts ends at the bill's. The order in which they come out, where they're carried, and that the five scripts are played in order, are only tested.
-- **A saved game** (progress.stet, charters.stet). Its text reads back as the same voyage and moves: each drop's column, each undo, and the plan proposed at each advice. Those give back its hold, queue, containers ashore, fees, advice and all that can be undone, whatever poses the drops were made from. A list of moves is refused exactly when it's empty, or has one that the rules refuse. Any other gives a hold and a queue that keep the rules above. That the page saves each move, takes up or forgets the right game, and reads one that was saved before there were helps, is only tested.
-- **A link's name** (links.stet, charters.stet). Every route, every date and every Surprise Cargo from 0 to 999999999 has a name that reads back as that very voyage, from the name alone, and no other text reads as any. How the names are spelled, and that the page copies the right one, finds it in the address and starts its voyage, are only tested.
-- **Stars and records** (rating.stet, logbook.stet). The stars are as the rules say, for a given bill and par. An entry is kept, with its own stars, exactly when it's the first for its voyage or has a lower bill, and no other record changes. That the page enters the right bill and stars, under the right voyage, and finds them again, is only tested.
+- **The marker's price** (forecast.stet). It's what a drop in that place adds to the bill, however the crane was swinging. A firm drop adds $100 for each port at which that container is in the way, and $400 for each container that it leaves ashore, so no drop lowers the bill. Which containers the marker outlines is only tested.
+- **An undo** (play.stet). It gives back exactly the hold, the queue and those ashore from just before the last stow that hasn't been undone, whatever happened since. It costs $50, refunds no bad drop or help, and ends any advice. The rules refuse it only when you have no stow left to undo. No move loses or repeats a container, and no drop is charged as a help.
+- **The bosun's word** (play.stet, plan.stet). Advice costs $25, moves nothing, and can't be bought again while his mark stands. A stow anywhere ends it, and a bad drop keeps it and adds $50 to the figure. While you follow his plan and undo nothing, the figure rises only by the fees for advice and bad drops, the bill is never over it, and the two are equal once she's loaded. His mark is a firm place because his plan is checked each time you ask, and one that doesn't work is a panic. That his search always finds a plan that works, and how good it is, are only tested.
+- **The crew's moves at each port** (script.stet). They lift aside and deliver just the containers that the rules do, once each, and put back those that they lifted, last first. Their count of lifts ends at the bill's. The order in which containers come out, where they're carried, and that the five ports are shown in order, are only tested.
+- **A saved game** (progress.stet, charters.stet). What's saved reads back as the same voyage and the same moves. Playing those again gives back the hold, the queue, those ashore, the fees, the advice and all that can be undone. Saved moves are refused exactly when there are none, or one breaks the rules. That the page saves each move, takes up or forgets the right game, and reads one that was saved before there were helps, is only tested.
+- **A link's name** (links.stet, charters.stet). Every route, every date and every surprise's number from 0 to 999999999 has a name that reads back as that same route, date or number, and no other text reads as one. How the names are spelled, and that the page copies the right one, finds it in the address and starts its voyage, are only tested.
+- **Stars and records** (rating.stet, logbook.stet). The stars are as the rules say, for a given bill and par. A bill is kept as the best, with its own stars, exactly when it's the first for its voyage or is lower than the best, and no other record changes. That the page enters the right bill and stars, under the right voyage, and finds them again, is only tested.
 
 ## What's only tested
 
