@@ -10,7 +10,11 @@ import { setTimeout as sleep } from "node:timers/promises"
 
 const types = { ".html": "text/html", ".js": "text/javascript", ".svg": "image/svg+xml" }
 
-const server = createServer((request, response) => {
+// While this is a promise, the server keeps its answers back until that's settled.
+let stall = null
+
+const server = createServer(async (request, response) => {
+  await stall
   const path = new URL(request.url, origin).pathname.replace(/\/$/, "/index.html")
   if (!(extname(path) in types)) return response.writeHead(404).end()
   response.writeHead(200, { "content-type": types[extname(path)] })
@@ -18,6 +22,12 @@ const server = createServer((request, response) => {
 })
 await once(server.listen(0, "127.0.0.1"), "listening")
 const origin = `http://127.0.0.1:${server.address().port}`
+
+export async function while_server_stalls(steps) {
+  const { promise, resolve } = Promise.withResolvers()
+  stall = promise
+  try { await steps() } finally { resolve() }
+}
 
 // Root can't have Chromium's sandbox. It's only ever shown this site.
 const profile = mkdtempSync(join(tmpdir(), "chromium-"))
@@ -57,6 +67,7 @@ function prepare_page() {
       now += 100
     }
   }
+  addEventListener("pageshow", event => window.was_kept = event.persisted)
   addEventListener("beforeunload", () => window.is_leaving = true)
   addEventListener("pagehide", () => window.is_leaving = false)
 }
