@@ -2,9 +2,9 @@
 
 Drop containers from a swaying crane into a ship that will call at five ports. Then watch her sail, and pay for every container that has to be lifted aside to reach another.
 
-    stet run --watch    # serves the game at http://127.0.0.1:8080
-    stet test           # runs the tests, a few of them in Chromium
-    stet prove          # proves the claims
+    stet run --watch       # serves the game at http://127.0.0.1:8080
+    stet test --scripts    # runs the tests, a few of them in Chromium
+    stet prove             # proves the claims
 
 It's one page of HTML and SVG, written in Stet. Stet's pages are experimental, and this one has only been tried in Chromium.
 
@@ -62,6 +62,7 @@ The browser keeps your best bills, your settings and the game that's *under way*
 
 - Start over, or choosing another voyage, asks before it's given up, with the clock stopped. Escape or a click outside means "Keep playing". Choosing the same voyage goes back to it. Surprise Cargo is always another voyage, and so is another day's cargo.
 - After a reload, it comes back as it was, with the bosun's mark, his word and all that could be undone, and the crane starts its sweep afresh. A container that was falling has landed where it was headed, fee and all, and a ship that had sailed is ready to sail again. A day's cargo counts for its own date.
+- When Back or Forward returns to the page, and the saved game has changed or gone since that page was left, it shows what a reload would, before any key or click can act. Otherwise it keeps the game that it had. If the browser hasn't kept the page, Back and Forward are reloads.
 - Each tab plays its own game, and the one dropped in last is the one that's saved. A new tab opens on that game too. A tab that finishes or gives up the saved game forgets it, and one with any other game leaves it alone.
 - A saved game that can't be read, whose moves couldn't have been made, or whose Surprise Cargo couldn't have been drawn, is dropped. The page says why, once.
 - If the browser can't save, the page says so and play goes on. A reload then goes back to the last drop that was saved, if there is one.
@@ -101,6 +102,7 @@ The rules:
 - That a falling container is headed for the place that the rules give, and that the ship sails only when she's loaded. These are `tested claim`s in game.stet, which the page tests check after each event.
 - That until she sails, every container is shown in just one place: the hold, the crane, the queue or ashore.
 - That a link never loses a game under way, and that a reload doesn't follow one that's been left.
+- That in one tab, no run of links, reloads, Backs and Forwards loses a saved game under way without asking, or brings back one that was given up.
 - That the hanging container is clear of the marker's label, and that a long bill opens at its stars.
 - That a damaged logbook keeps the records that can be read.
 - That the fees in the status line add up to the bill, in a game without helps.
@@ -114,7 +116,7 @@ A game under way has to be given up before another starts. Each move that the pa
 
 ## The code
 
-It's all in site/src.
+It's all in site/src. The scripts in test/ play the built site in Chromium, for what a page test can't have, such as the pages that a browser keeps for Back.
 
 | Files | What they have |
 |-|-|
@@ -125,7 +127,7 @@ It's all in site/src.
 | progress | A game as it's saved, and how it's played back from that |
 | links | How a link names a voyage |
 | layout, fall, script, carry, yard | Where things are drawn, and how they move |
-| game, playback, controls, panels, saved, address, sound | The state |
+| game, playback, controls, panels, saved, address, history, sound | The state |
 | stage, ship, gantry, containers, marker, advice, harbors, weather, *_scene | The picture |
 | app, top_bar, toolbar, dock, helps, stars, *_panel | The bars and the dialogs |
 

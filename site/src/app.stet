@@ -11,6 +11,7 @@ import ./game
 import ./give_up_panel { GiveUpPanel }
 import ./help_panel { HelpPanel }
 import ./helps { buy, help_commands }
+import ./history
 import ./panels
 import ./stage { Stage }
 import ./toolbar { carry_out, commands }
@@ -23,6 +24,10 @@ task open_first_voyage {
 }
 
 view Page() {
+  if history.is_out_of_date { <p role="status">"Loading…"</p> } else { <Game/> }
+}
+
+view Game() {
   var keys = shortcuts.Listener()
   var help_keys = shortcuts.Listener()
 

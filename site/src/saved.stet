@@ -60,6 +60,9 @@ const game_key = "game"
 var own_game: Text? = none
 var has_failed_to_save = false
 
+// Every save has a new stamp, so this is never the same after one as it was before.
+pub fn game_text() -> Text? { Storage.get(:local, game_key) }
+
 pub fn keep_game(booking: Booking, moves: [Move]) {
   text = json.encode(Progress { booking, moves, stamp: page.uuid() })
   is_saved = Storage.set(:local, game_key, text)
@@ -74,12 +77,12 @@ pub fn keep_game(booking: Booking, moves: [Move]) {
 
 pub fn forget_game() {
   text = @own_game.take() else return
-  if Storage.get(:local, game_key) == text { _ = Storage.set(:local, game_key, none) }
+  if game_text() == text { _ = Storage.set(:local, game_key, none) }
 }
 
 // Makes the saved game this tab's. One that can't be played on is dropped, and the player is told.
 pub fn take_up_game() -> (Progress, LastMove)? {
-  text = try Storage.get(:local, game_key)
+  text = try game_text()
   @own_game = text
   progress = json.try_decode<Progress>(text) else {
     refuse_game("what was saved can't be read")
