@@ -29,12 +29,12 @@ export async function while_server_stalls(steps) {
   try { await steps() } finally { resolve() }
 }
 
-// Root can't have Chromium's sandbox. It's only ever shown this site.
+// Chromium goes without its sandbox only where the page tests' does.
 const profile = mkdtempSync(join(tmpdir(), "chromium-"))
 const chromium = spawn(
   process.env.CHROME_PATH ?? "chromium",
   ["--headless", "--remote-debugging-pipe", `--user-data-dir=${profile}`, "--mute-audio"]
-    .concat(process.getuid() === 0 ? ["--no-sandbox"] : []),
+    .concat(process.env.STET_NO_BROWSER_SANDBOX === "1" ? ["--no-sandbox"] : []),
   { stdio: ["ignore", "ignore", "ignore", "pipe", "pipe"] },
 )
 
