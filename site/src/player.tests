@@ -27,8 +27,15 @@ pub fn number(tab: BrowserTab, target: Str, attribute: Str) -> F64 {
 
 // Opens the game at ten frames a second, which is enough to aim and much quicker to test. It's
 // muted, since sound would move the test to Chromium.
-pub fn open_game(address: Str = "/", time_zone: Str = "UTC") -> BrowserTab {
+pub fn open_game(
+  address: Str = "/",
+  time_zone: Str = "UTC",
+  size: (Int, Int)? = none,
+  has_touch: Bool = false,
+) -> BrowserTab {
   tab = open_blank_tab()
+  if size is some((width, height)) { tab.resize(width, height) }
+  if has_touch { tab.add_touch_screen() }
   tab.set_time_zone(time_zone)
   tab.set_frame_rate(10)
   tab.store(:local, "settings", `{"is_muted":true}`)
