@@ -1,5 +1,7 @@
-import test_tabs { BrowserTab, css }
-import ./player { drop_at, fees, open_game }
+import json
+import random
+import test_tabs { BrowserTab, css, wait }
+import ./player { costly_stow, drop_at, fees, open_game }
 
 with test_tabs
 
@@ -60,4 +62,93 @@ test "the picture keeps its height on a small phone with eleven ashore, and each
   for place in 1..=11 {
     expect_reachable(tab, css(".ashore li:nth-child({place})"), size)
   }
+}
+
+// The tightest corners of each layout, and some windows that are drawn at random.
+fn windows(seed: Int) -> List<(Int, Int)> {
+  var rng = random.new(seed)
+  List.filled_by(3, _ => (320 + rng.below(700), 256 + rng.below(400)))
+    + [(320, 256), (320, 341), (479, 480), (480, 256), (721, 256), (320, 481), (641, 481)]
+}
+
+fn resume(route: Str, drops: [Int], has_touch: Bool) -> BrowserTab {
+  tab = open_game(has_touch: has_touch)
+  game = json.fill(`{"booking":{"route":?},"drops":?,"stamp":""}`, route, drops.list())
+  tab.store(:local, "game", game)
+  tab.reload()
+  tab
+}
+
+fn expect_playable(tab: BrowserTab, size: (Int, Int), targets: [Text]) {
+  tab.resize(size.0, size.1)
+  for target in targets {
+    expect_reachable(tab, target, size)
+    expect_picture_in_view(tab, size)
+  }
+
+  expect not tab.overflows_horizontally(css("html"))
+}
+
+test "in any window, the picture stays in view while each button and list is reached" {
+  set_time_limit(120s)
+
+  // After ten drops, some are still in the queue.
+  (count, ends) = each(
+    (10, [".queue li:first-child", ".queue li:last-child"]),
+    (12, [".ashore li:first-child", ".fees"]),
+  )
+  tab = resume("gale", stranding_stow[..count], each(false, true))
+  tab.press("b")
+  before = fees(tab)
+  targets =
+    ends.map(end => css(end)) + [css(".ashore li:last-child"), "Voyages", "Undo, $50", "Drop"]
+  for size in windows(count) { expect_playable(tab, size, targets) }
+  expect fees(tab) == before
+}
+
+test "in any window, the picture stays in view at sea, while each button is reached" {
+  set_time_limit(120s)
+  tab = resume("maiden", costly_stow, each(false, true))
+  tab.press("space")
+  tab.press("space")
+  for size in windows(0) {
+    expect_playable(tab, size, ["Faster", "Skip to the bill", "Resume"])
+  }
+}
+
+test "in a short window, a warning covers neither the hold, the hanging container nor the toolbar" {
+  set_time_limit(120s)
+  tab = open_game(has_touch: each(false, true))
+  for (width, height) in windows(0).filter(size => size.1 <= 480) + [(667, 375)] {
+    tab.resize(width, height)
+    tab.store(:local, "game", "nonsense")
+    tab.visit("/?voyage=night_shift&width={width}&height={height}")
+    warning = tab.bounding_box(css(".toast"))
+    expect tab.bounding_boxes(css(".backdrop, .carried, .toolbar"))
+      .all(box => not box.overlaps(warning))
+  }
+}
+
+fn swipe(tab: BrowserTab, from: Str, distance: F64) {
+  tab.finger_down(css(from), 5.0, 5.0)
+  tab.finger_move(css(from), 5.0, 5.0 + distance)
+  tab.finger_up()
+  wait(1s)
+}
+
+fn is_whole(tab: BrowserTab, target: Str) -> Bool {
+  box = tab.bounding_box(target)
+  0.0 <= box.y <= 256.0 - box.height and not box.overlaps(tab.bounding_box(css(".stage")))
+}
+
+test "in the smallest window, a finger scrolls to the top bar and back, and drops nothing" {
+  set_time_limit(120s)
+  tab = open_gale((320, 256), true)
+  expect is_whole(tab, "Drop") and is_whole(tab, css(".queue li:first-child"))
+  swipe(tab, "#queue-title small", 70.0)
+  swipe(tab, ".fees", 150.0)
+  expect is_whole(tab, "Voyages") and not is_whole(tab, "Drop")
+  swipe(tab, ".fees", -65.0)
+  swipe(tab, "[role=status]", -150.0)
+  expect is_whole(tab, "Drop") and tab.count(css(".stowed")) == 0 and fees(tab) == "$0"
 }
