@@ -24,6 +24,14 @@ Press Space, or tap the picture, to drop the container. Its number is the port w
 
 A key that's held acts once. For half a second after a dialog closes, a click or a tap drops nothing, since it may be the rest of a double click. For the same reason, one doesn't pause the voyage for half a second after another has set sail. Space always acts at once.
 
+## Small windows
+
+The smallest window is **320 by 256**. From that size up, by mouse or touch, the picture is at least 160 pixels high, and the hold and the crane are always in view together.
+
+- If the queue and those ashore don't fit in the rest, they scroll.
+- In a window up to 480 high, they and the buttons are beside the picture. If it's also under 480 wide, they're under it, and the page scrolls where it has to. The picture then stays in the window, and they slide under it. A finger can scroll from anywhere but the picture and Drop.
+- In such a short window, a warning opens clear of the hold and the hanging container, so it may cover the ports, the queue or the buttons under the picture until it's dismissed.
+
 ## Second thoughts
 
 **Ask the bosun (B), $25.** He plans the rest of the loading from the hold as it stands. He marks a firm place for the container on the crane, with a solid frame and an anchor, and gives his *figure*: the bill he'd finish with, counting every fee so far, this one included. You still have to hit the place.
@@ -103,10 +111,11 @@ The rules:
 - That until she sails, every container is shown in just one place: the hold, the crane, the queue or ashore.
 - That a link never loses a game under way, and that a reload doesn't follow one that's been left.
 - That in one tab, no run of links, reloads, Backs and Forwards loses a saved game under way without asking, or brings back one that was given up.
+- That the picture keeps its 160 pixels and stays in view, and that the buttons and lists can be reached. That's tried in some twenty sizes of window, by mouse and by touch.
 - That the hanging container is clear of the marker's label, and that a long bill opens at its stars.
 - That a damaged logbook keeps the records that can be read.
 - That the fees in the status line add up to the bill, in a game without helps.
-- All that the page shows and does, including its figures, the numbers on the containers, held keys, double clicks, touch, saving, several tabs and six sizes of screen.
+- All that the page shows and does, including its figures, the numbers on the containers, held keys, double clicks, touch, saving and several tabs.
 
 model.tests also plays whole games, in holds of every size, and others with advice and undos, beside a plain grid of cells that shares no code with the rules. The sounds are run in tests, but nothing checks how they sound.
 

@@ -1,5 +1,15 @@
 footer { display: flex; align-items: center; gap: 10px 24px; padding: 12px 20px; min-height: 96px; }
-.news { display: grid; flex: 1; gap: 4px; min-width: 0; }
+.news {
+  display: grid;
+  grid-template-rows: max-content max-content;
+  grid-auto-rows: minmax(34px, auto);
+  align-content: safe center;
+  align-self: stretch;
+  flex: 1;
+  gap: 4px;
+  min-width: 0;
+  scrollbar-width: thin;
+}
 [role="status"] { margin: 0; font-size: 1.02rem; font-weight: 600; line-height: 1.3; }
 
 .queue, .ashore { --cell: 24px; display: flex; align-items: start; gap: 8px; min-width: 0; }
@@ -31,8 +41,9 @@ li {
 .length-3 { --length: 3; }
 .length-4 { --length: 4; }
 
-/* Those ashore wrap, so that they're all in sight. */
-.ashore ol { flex-wrap: wrap; height: auto; margin: 0; }
+/* Those ashore wrap, so that they're all in sight. They scroll if the picture would be too small. */
+.ashore ol { flex-wrap: wrap; height: auto; max-height: 100%; margin: 0; }
+.queue:has(+ .ashore) ol:empty { height: auto; }
 .ashore #ashore-title { color: var(--fee); }
 
 .playback { display: flex; align-items: center; gap: 8px; height: 34px; }
@@ -51,6 +62,7 @@ kbd { border: 1px solid; background: none; color: inherit; font-size: 0.7rem; op
 @media (max-width: 640px) {
   .buttons { align-self: stretch; margin: 0; }
   footer { flex-direction: column; align-items: stretch; padding: 10px 12px 14px; }
+  .news { overflow-y: auto; }
   [role="status"] { min-height: 2.6em; font-size: 0.92rem; }
   .queue, .ashore { --cell: 19px; }
   #queue-title small { width: 3.6em; white-space: normal; }
@@ -59,22 +71,28 @@ kbd { border: 1px solid; background: none; color: inherit; font-size: 0.7rem; op
 }
 
 /* On a phone that's on its side, this is a column beside the picture. */
-@media (max-height: 480px) and (min-width: 560px) {
+@media (max-height: 480px) and (min-width: 480px) {
   footer { flex-direction: column; align-items: stretch; width: 210px; min-height: 0; padding: 8px 12px 12px; }
-  /* If there isn't room for both lists, the queue keeps a row and those ashore scroll too. */
-  .news { grid-template-rows: auto minmax(50px, 1fr); grid-auto-rows: minmax(0, auto); min-height: 0; }
+  /* If there isn't room for both lists, each keeps a row, and scrolls. */
+  .news { grid-template-rows: max-content minmax(50px, 1fr); grid-auto-rows: minmax(50px, auto); overflow-y: auto; }
   [role="status"] { min-height: 3.9em; font-size: 0.85rem; }
   .queue, .ashore { --cell: 17px; display: grid; grid-template-rows: auto minmax(0, 1fr); gap: 0; }
   :is(.queue, .ashore) span { line-height: 1.5; }
   ol { flex-wrap: wrap; align-content: start; height: 100%; margin: 0; }
   #queue-title small { display: inline; white-space: nowrap; }
-  .ashore ol { max-height: 100%; }
   .playback { flex-wrap: wrap; }
   .buttons { align-self: stretch; gap: 5px; margin: 0; }
   .main { min-width: 0; padding-inline: 0; font-size: 1rem; }
   .main:not(:only-child) kbd { display: none; }
 }
-@media (max-height: 340px) and (min-width: 560px) {
+@media (max-height: 340px) {
   footer { gap: 6px; padding-block: 2px 8px; }
+  [role="status"] { font-size: 0.75rem; }
   .buttons { height: 44px; }
+}
+/* One row of the queue fits between the picture and the buttons. */
+@media (max-height: 340px) and (width < 480px) {
+  footer { gap: 2px; padding-bottom: 6px; }
+  .queue ol, .playback { flex-wrap: nowrap; height: 42px; }
+  #queue-title small { width: auto; white-space: nowrap; }
 }

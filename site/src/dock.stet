@@ -11,7 +11,7 @@ import ./remarks
 
 pub view Dock() {
   <footer>
-    <div class="news">
+    <div id="news" class="news">
       <p role="status">{news()}</p>
       if playback.has_sailed {
         <PlaybackButtons/>
@@ -60,6 +60,7 @@ view Queue() {
   task show_the_front {
     restart on game.starts, @to_come
 
+    Window.scroll("news", 0, 0)
     Window.scroll("queue", 0, 0)
   }
 

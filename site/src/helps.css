@@ -7,6 +7,6 @@ b { color: var(--fee); font-weight: 800; }
 @media (max-width: 900px) {
   button { width: 62px; font-size: 0.85rem; }
 }
-@media (max-height: 480px) and (min-width: 560px) {
+@media (max-height: 480px) and (min-width: 480px) {
   button { width: 48px; font-size: 0.72rem; }
 }

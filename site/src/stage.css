@@ -1,5 +1,5 @@
 .stage {
-  display: block;
+  position: absolute;
   width: 100%;
   height: 100%;
   user-select: none;

@@ -45,9 +45,6 @@ dd { margin: 0; font-size: 1.2rem; font-weight: 800; line-height: 1.2; font-vari
   li { grid-template-columns: auto; justify-items: center; gap: 1px; padding: 4px 3px 1px; font-size: 0.72rem; text-align: center; }
   li b { grid-row: auto; width: 32px; height: 22px; font-size: 0.9rem; }
 }
-@media (max-height: 480px) {
-  header { padding-block: 3px; }
-}
 @media (max-width: 720px) {
   header { flex-wrap: wrap; justify-content: space-between; gap: 2px 0; padding: 6px 12px; }
   hgroup { width: calc(100% - 150px); }
@@ -57,4 +54,14 @@ dd { margin: 0; font-size: 1.2rem; font-weight: 800; line-height: 1.2; font-vari
   dt { font-size: 0.68rem; }
   dd { font-size: 0.95rem; }
   li b { width: 28px; }
+}
+@media (max-height: 480px) {
+  header { padding-block: 3px; }
+}
+/* The toolbar is wider on a touch screen, and would take a row of its own. */
+@media (max-height: 480px) and (480px <= width <= 720px) {
+  hgroup { width: calc(100% - 200px); }
+}
+@media (max-height: 480px) and (width < 480px) {
+  header { padding-inline: 6px; }
 }
