@@ -1,5 +1,5 @@
 import test_tabs { BrowserTab, css, role, wait }
-import ./player { costly_stow, drop_at, fees, finish, open_game }
+import ./player { aim_at, costly_stow, drop_at, fees, finish, open_game, warnings }
 
 with test_tabs
 
@@ -91,4 +91,20 @@ test "a double click neither answers the question that it opens, nor drops after
 
   tab.press("r")
   double_click_drops_nothing(tab, "Give up")
+}
+
+test "a double click that dismisses a warning drops nothing, and a later click does" {
+  set_time_limit(120s)
+  tab = open_game(size: (1280, 760))
+  drop_at(tab, [0])
+  tab.visit("/?voyage=atlantis")
+  aim_at(tab, 0)
+  tab.double_click("Dismiss")
+  wait(1s)
+  expect warnings(tab) == [] and tab.count(css(".stowed")) == 1 and fees(tab) == "$0"
+
+  aim_at(tab, 2)
+  tab.click(role(:img, "The ship"))
+  wait(1s)
+  expect tab.count(css(".stowed")) == 2 and fees(tab) == "$0"
 }
