@@ -108,3 +108,65 @@ test "a double click that dismisses a warning drops nothing, and a later click d
   wait(1s)
   expect tab.count(css(".stowed")) == 2 and fees(tab) == "$0"
 }
+
+type Warning = bad_link | bad_game | bad_logbook | cannot_save
+type Press = click | tap | enter | escape
+
+// Opens the game with this warning showing, and with the crane holding a container.
+fn warned_of(warning: Warning) -> BrowserTab {
+  tab = open_game()
+  match warning {
+    :bad_link => {}
+    :bad_game => tab.store(:local, "game", "nonsense")
+    :bad_logbook => tab.store(:local, "logbook", "nonsense")
+    :cannot_save => tab.set_storage_full(true)
+  }
+
+  tab.visit(if warning == :bad_link { "/?voyage=atlantis" } else { "/?from=chat" })
+  if warning == :cannot_save { tab.press("b") }
+  wait(1s)
+  expect warnings(tab).size == 1
+  tab
+}
+
+fn press(tab: BrowserTab, target: Str, how: Press) {
+  match how {
+    :click => tab.click(target)
+    :tap => tab.tap(target)
+    :enter | :escape => tab.press_in(target, how.name)
+  }
+}
+
+fn is_holding(tab: BrowserTab) -> Bool { tab.count(css(".marker")) == 1 }
+
+test "however any warning is dismissed, no pointer drops for half a second, and then any does" {
+  set_time_limit(120s)
+  (which, how) = (each(0..4), each(Press.all))
+  tab = warned_of(Warning.all[which])
+  press(tab, "Dismiss", how)
+  expect warnings(tab) == []
+
+  pointers = [Press.click, :tap].flat_map(it => [(role(:img, "The ship"), it), ("Drop", it)])
+  for pause in [0ms, 450ms] {
+    wait(pause)
+    for (target, pointer) in pointers { press(tab, target, pointer) }
+    expect is_holding(tab)
+  }
+
+  wait(50ms)
+  press(tab, pointers[which].0, pointers[which].1)
+  expect not is_holding(tab)
+}
+
+test "Space drops at once after a warning is dismissed, and so does a click after one on its words" {
+  tab = warned_of(:bad_link)
+  if each(false, true) {
+    press(tab, "Dismiss", each(Press.click, :enter, :escape))
+    tab.press("space")
+  } else {
+    tab.click(css(".toast span"))
+    tab.click(role(:img, "The ship"))
+  }
+
+  expect not is_holding(tab)
+}
