@@ -22,7 +22,7 @@ Press Space, or tap the picture, to drop the container. Its number is the port w
 - Those go back into their own columns, in their old order. An end that has lost its support is propped with timber, for free.
 - Par is the bill of the bosun, a search that knows the whole queue and never misses. It isn't always the lowest possible, so it may be beaten. Par or better gets three stars, and up to $300 over gets two.
 
-A key that's held acts once. For half a second after a dialog closes, a click or a tap drops nothing, since it may be the rest of a double click. For the same reason, one doesn't pause the voyage for half a second after another has set sail. Space always acts at once.
+A key that's held acts once. For half a second after a dialog closes or a warning is dismissed, a click or a tap drops nothing, since it may be the rest of a double click. For the same reason, one doesn't pause the voyage for half a second after another has set sail. Space always acts at once.
 
 ## Small windows
 

@@ -43,7 +43,7 @@ pub action take_step_by_click() {
 }
 
 // A click comes too late for a game of timing, so a pointer drops as it goes down. The second half
-// of a double click on a dialog falls on whatever was behind it, and isn't meant as a drop.
+// of a double click on a dialog or a toast falls on what was behind it, and isn't meant as a drop.
 pub fn drop_by_pointer(press: PointerEvent) {
   if press.button == 0 and not panels.has_just_closed { game.drop() }
 }
