@@ -124,6 +124,32 @@ test "the bill's fees aren't cut off on a small phone" {
   expect tab.bounding_box(css("table")).width <= tab.bounding_box(css(".total")).width
 }
 
+// Each cell is inside the bill, and nothing in it is cut off or has to be scrolled sideways to.
+fn expect_lines_whole(tab: BrowserTab) {
+  frame = tab.bounding_box(css(".total"))
+  for cell in tab.bounding_boxes(css("th, td")) {
+    expect frame.x - 0.5 <= cell.x and cell.x + cell.width <= frame.x + frame.width + 0.5
+  }
+
+  expect not tab.overflows_horizontally(css("dialog, dialog div, th, td, .total"))
+}
+
+test "a long bill's fees are whole on a small touch screen" {
+  set_time_limit(120s)
+  tab = open_game(size: (320, 568), has_touch: true)
+  tab.press("b")
+  drop_at(tab, [3, 3, 1])
+  tab.press("u")
+  finish(tab, [1, 1, 3, 5, 1, 0])
+  wait(1s)
+  expect tab.name_of(css("dialog .stars")) == "1 of 3 stars"
+    and is_in_view(tab, css("dialog .stars"))
+  expect tab.texts(css("td:last-child"))
+    == ["$100", "$0", "$0", "$0", "$0", "$50", "$1,200", "$25", "$50"]
+  expect tab.texts(css(".total span")) == ["Total", "$1,425"]
+  expect_lines_whole(tab)
+}
+
 fn is_in_view(tab: BrowserTab, target: Str) -> Bool {
   (box, frame) = (tab.bounding_box(target), tab.bounding_box(role(:dialog)))
   max(frame.y, 0.0) <= box.y and box.y + box.height <= min(frame.y + frame.height, 568.0)
