@@ -1,6 +1,6 @@
 import test_tabs { BrowserTab, css, role, wait }
 import ./player {
-  choose, copied_link, costly_stow, drop_at, fees, finish, open_game, par_stow, status,
+  choose, copied_link, costly_stow, drop_at, fees, finish, open_game, par_stow, resume, status,
 }
 
 with test_tabs
@@ -148,6 +148,23 @@ test "a long bill's fees are whole on a small touch screen" {
     == ["$100", "$0", "$0", "$0", "$0", "$50", "$1,200", "$25", "$50"]
   expect tab.texts(css(".total span")) == ["Total", "$1,425"]
   expect_lines_whole(tab)
+}
+
+test "every line of a bill is whole, at any width from 320 and however large its fees" {
+  set_time_limit(120s)
+  (bad_drops, fee) = each((1, "$50"), (2000, "$100,000"))
+  tab = resume("maiden", [3] + List.filled(bad_drops, 3) + [1, 1], each(false, true))
+  tab.press("b")
+  tab.press("u")
+  finish(tab, [1, 3, 5, 1, 0])
+  wait(1s)
+  expect tab.texts(css("td:last-child"))[5..] == [fee, "$1,200", "$25", "$50"]
+  for width in [320, 340, 360, 361, 375, 390, 412, 480, 768] {
+    for height in [256, 568] {
+      tab.resize(width, height)
+      expect_lines_whole(tab)
+    }
+  }
 }
 
 fn is_in_view(tab: BrowserTab, target: Str) -> Bool {

@@ -1,4 +1,5 @@
 // Helpers that read the page and play it, going only by what's drawn.
+import json
 import test_tabs { BrowserTab, becomes_true, css, open_blank_tab, wait }
 
 // The widths and heights of some phones, tablets and laptops.
@@ -40,6 +41,15 @@ pub fn open_game(
   tab.set_frame_rate(10)
   tab.store(:local, "settings", `{"is_muted":true}`)
   tab.visit(address)
+  tab
+}
+
+// Opens a saved game of this route, in which these drops were made.
+pub fn resume(route: Str, drops: [Int], has_touch: Bool) -> BrowserTab {
+  tab = open_game(has_touch: has_touch)
+  game = json.fill(`{"booking":{"route":?},"drops":?,"stamp":""}`, route, drops.list())
+  tab.store(:local, "game", game)
+  tab.reload()
   tab
 }
 

@@ -1,7 +1,6 @@
-import json
 import random
 import test_tabs { BrowserTab, css, wait }
-import ./player { costly_stow, drop_at, fees, open_game }
+import ./player { costly_stow, drop_at, fees, open_game, resume }
 
 with test_tabs
 
@@ -69,14 +68,6 @@ fn windows(seed: Int) -> List<(Int, Int)> {
   var rng = random.new(seed)
   List.filled_by(3, _ => (320 + rng.below(700), 256 + rng.below(400)))
     + [(320, 256), (320, 341), (479, 480), (480, 256), (721, 256), (320, 481), (641, 481)]
-}
-
-fn resume(route: Str, drops: [Int], has_touch: Bool) -> BrowserTab {
-  tab = open_game(has_touch: has_touch)
-  game = json.fill(`{"booking":{"route":?},"drops":?,"stamp":""}`, route, drops.list())
-  tab.store(:local, "game", game)
-  tab.reload()
-  tab
 }
 
 fn expect_playable(tab: BrowserTab, size: (Int, Int), targets: [Text]) {
