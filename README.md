@@ -30,7 +30,8 @@ The smallest window is **320 by 256**. From that size up, by mouse or touch, the
 
 - If the queue and those ashore don't fit in the rest, they scroll.
 - In a window up to 480 high, they and the buttons are beside the picture. If it's also under 480 wide, they're under it, and the page scrolls where it has to. The picture then stays in the window, and they slide under it. A finger can scroll from anywhere but the picture and Drop.
-- In such a short window, a warning opens clear of the hold and the hanging container, so it may cover the ports, the queue or the buttons under the picture until it's dismissed.
+- Each line of the bill has its item, count and fee in full, with no sideways scrolling. An item wraps if it has to.
+- In a window up to 480 high, a warning opens clear of the hold and the hanging container, so it may cover the ports, the queue or the buttons under the picture until it's dismissed.
 
 ## Second thoughts
 
@@ -112,7 +113,7 @@ The rules:
 - That a link never loses a game under way, and that a reload doesn't follow one that's been left.
 - That in one tab, no run of links, reloads, Backs and Forwards loses a saved game under way without asking, or brings back one that was given up.
 - That the picture keeps its 160 pixels and stays in view, and that the buttons and lists can be reached. That's tried in some twenty sizes of window, by mouse and by touch.
-- That the hanging container is clear of the marker's label, and that a long bill opens at its stars.
+- That the hanging container is clear of the marker's label, and that a long bill opens at its stars and has no line cut off.
 - That a damaged logbook keeps the records that can be read.
 - That the fees in the status line add up to the bill, in a game without helps.
 - All that the page shows and does, including its figures, the numbers on the containers, held keys, double clicks, touch, saving and several tabs.
