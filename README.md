@@ -24,7 +24,7 @@ Press Space, or tap the picture, to drop the container. Its number is the port w
 
 A key that's held acts once. For half a second after a dialog closes or a warning is dismissed, a click or a tap drops nothing, since it may be the rest of a double click. For the same reason, one doesn't pause the voyage for half a second after another has set sail. Space always acts at once.
 
-## Small windows
+## Small windows and high contrast
 
 The smallest window is **320 by 256**. From that size up, by mouse or touch, the picture is at least 160 pixels high, and the hold and the crane are always in view together.
 
@@ -32,6 +32,8 @@ The smallest window is **320 by 256**. From that size up, by mouse or touch, the
 - In a window up to 480 high, they and the buttons are beside the picture. If it's also under 480 wide, they're under it, and the page scrolls where it has to. The picture then stays in the window, and they slide under it. A finger can scroll from anywhere but the picture and Drop.
 - Each line of the bill has its item, count and fee in full, with no sideways scrolling. An item wraps if it has to.
 - In a window up to 480 high, a warning opens clear of the hold and the hanging container, so it may cover the ports, the queue or the buttons under the picture until it's dismissed.
+
+With forced colors on, each container in the queue and ashore has an outline as long as it is, and the queue's first is filled in and ringed. The port that she's bound for has an outline too.
 
 ## Second thoughts
 
@@ -113,6 +115,7 @@ The rules:
 - That a link never loses a game under way, and that a reload doesn't follow one that's been left.
 - That in one tab, no run of links, reloads, Backs and Forwards loses a saved game under way without asking, or brings back one that was given up.
 - That the picture keeps its 160 pixels and stays in view, and that the buttons and lists can be reached. That's tried in some twenty sizes of window, by mouse and by touch.
+- That with forced colors, outlines show each container's length.
 - That the hanging container is clear of the marker's label, and that a long bill opens at its stars and has no line cut off.
 - That a damaged logbook keeps the records that can be read.
 - That the fees in the status line add up to the bill, in a game without helps.
@@ -126,7 +129,7 @@ A game under way has to be given up before another starts. Each move that the pa
 
 ## The code
 
-It's all in site/src. The scripts in test/ play the built site in Chromium, for what a page test can't have, such as the pages that a browser keeps for Back.
+It's all in site/src. The scripts in test/ play the built site in Chromium, for what a page test can't have: the pages that a browser keeps for Back, and forced colors.
 
 | Files | What they have |
 |-|-|

@@ -41,6 +41,20 @@ li {
 .length-3 { --length: 3; }
 .length-4 { --length: 4; }
 
+/* Forced colors would take away the paint and the seams, so these are drawn in the theme's own. */
+@media (forced-colors: active) {
+  .news li {
+    --paint: Canvas;
+    --paint-dark: CanvasText;
+    forced-color-adjust: none;
+    border: 1px solid CanvasText;
+    background-origin: border-box;
+    color: var(--paint-dark);
+    line-height: 24px;
+  }
+  .queue li:first-child { --paint: CanvasText; --paint-dark: Canvas; outline-color: CanvasText; }
+}
+
 /* Those ashore wrap, so that they're all in sight. They scroll if the picture would be too small. */
 .ashore ol { flex-wrap: wrap; height: auto; max-height: 100%; margin: 0; }
 .queue:has(+ .ashore) ol:empty { height: auto; }

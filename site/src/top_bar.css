@@ -18,6 +18,9 @@ li {
   white-space: nowrap;
 }
 li[aria-current] { background: #ffffff22; box-shadow: inset 0 0 0 2px var(--paint); }
+@media (forced-colors: active) {
+  li[aria-current] { outline: 2px solid; outline-offset: -2px; }
+}
 li b {
   grid-row: span 2;
   display: grid;
