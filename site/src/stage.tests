@@ -97,6 +97,18 @@ test "in any window, the picture stays in view while each button and list is rea
   expect fees(tab) == before
 }
 
+test "an undo brings the queue's front back, if it was scrolled away to see those ashore" {
+  set_time_limit(120s)
+  tab = resume("gale", stranding_stow[..11], false)
+  tab.resize(480, 256)
+  tab.hover(css(".ashore li:last-child"))
+  expect tab.bounding_box(css("footer [role=status]")).y < tab.bounding_box(css(".news")).y
+  tab.press("u")
+  (front, news) = (tab.bounding_box(css(".queue li:first-child")), tab.bounding_box(css(".news")))
+  expect news.y <= front.y and front.y + front.height <= news.y + news.height
+  expect tab.bounding_box(css("footer [role=status]")).y == news.y
+}
+
 test "in any window, the picture stays in view at sea, while each button is reached" {
   set_time_limit(120s)
   tab = resume("maiden", costly_stow, each(false, true))
