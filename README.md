@@ -30,8 +30,8 @@ The smallest window is **320 by 256**. From that size up, by mouse or touch, the
 
 - If the queue and those ashore don't fit in the rest, they scroll.
 - In a window up to 480 high, they and the buttons are beside the picture. If it's also under 480 wide, they're under it, and the page scrolls where it has to. The picture then stays in the window, and they slide under it. A finger can scroll from anywhere but the picture and Drop.
+- There, a warning opens clear of the hold and the hanging container, so until it's dismissed it may cover the ports, or what's under the picture. In a taller window it lies over the top of the picture.
 - Each line of the bill has its item, count and fee in full, with no sideways scrolling. An item wraps if it has to.
-- In a window up to 480 high, a warning opens clear of the hold and the hanging container, so it may cover the ports, the queue or the buttons under the picture until it's dismissed.
 
 With forced colors on, each container in the queue and ashore has an outline as long as it is, and the queue's first is filled in and ringed. The port that she's bound for has an outline too.
 

@@ -24,7 +24,7 @@ task open_first_voyage {
 }
 
 view Page() {
-  if history.is_out_of_date { <p role="status">"Loading…"</p> } else { <Game/> }
+  if history.is_out_of_date { <p class="dark" role="status">"Loading…"</p> } else { <Game/> }
 }
 
 view Game() {
