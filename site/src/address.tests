@@ -1,7 +1,7 @@
 import test_tabs { BrowserTab, css, open_tab, role, wait }
 import ./player {
-  choose, copied_link, costly_stow, drop_at, expect_reload_changes_nothing, fees, finish,
-  game_shown, load_anyhow, number, open_game, records, voyage_name, warnings,
+  aboard, choose, copied_link, costly_stow, drop_at, expect_reload_changes_nothing, fees, finish,
+  game_shown, load_anyhow, on_crane, open_game, records, total, voyage_name, warnings,
 }
 
 with test_tabs
@@ -10,17 +10,9 @@ const no_such_voyage = "That link doesn't name a voyage."
 
 fn expect_fresh(tab: BrowserTab, name: Str, par: Str) {
   expect voyage_name(tab) == name and tab.texts(css(".par")) == [par]
-  expect tab.count(css(".stowed")) == 0 and fees(tab) == "$0"
+  expect aboard(tab) == 0 and fees(tab) == "$0"
   expect tab.count(role(:dialog)) == 0 and warnings(tab) == []
 }
-
-// The length and the port of the container on the crane.
-fn carried(tab: BrowserTab) -> (Int, Text) {
-  width = number(tab, css(".carried .side"), "width") + 2.0
-  ((width / 60.0).round().to_int_clamped(), tab.texts(css(".carried")).join(""))
-}
-
-fn total(tab: BrowserTab) -> Text { tab.texts(css(".total span"))[1] }
 
 test "a copied link opens its route afresh, whatever the logbook would open" {
   tab = open_game()
@@ -38,7 +30,7 @@ test "a link's voyage is ready to play, whatever else is in the address" {
     each("/?from=chat&voyage=gale#top", "/?voyage=gale&voyage=breeze", "/?x=%&voyage=g%61le&%ff")
   )
   expect_fresh(tab, "Gale Warning", "$300")
-  expect carried(tab) == (4, "2") and tab.count(css(".queue li")) == 23
+  expect on_crane(tab) == "4 cells for port 2" and tab.count(css(".queue li")) == 23
   tab.press("space")
   wait(1s)
   expect tab.texts(css(".stowed")) == ["2"]
@@ -48,7 +40,7 @@ test "a link to a surprise has its cargo, keeps no best, and is copied again" {
   set_time_limit(120s)
   tab = open_game("/?voyage=surprise-12345&from=chat")
   expect_fresh(tab, "Surprise Cargo", "$300")
-  expect carried(tab) == (2, "4") and tab.count(css(".queue li")) == 17
+  expect on_crane(tab) == "2 cells for port 4" and tab.count(css(".queue li")) == 17
   expect [1, 2].map(place => tab.name_of(css(".queue li:nth-child({place})")))
     == ["4 cells for port 2", "3 cells for port 3"]
 
@@ -62,7 +54,7 @@ test "a link to a day's cargo is the same in any time zone, and counts for its o
   set_time_limit(120s)
   tab = open_game("/?voyage=2026-12-25", time_zone: each("Pacific/Honolulu", "Pacific/Auckland"))
   expect_fresh(tab, "Cargo of 2026-12-25", "$100")
-  expect carried(tab) == (3, "1")
+  expect on_crane(tab) == "3 cells for port 1"
 
   finish(tab, [2, 2, 1, 0, 5, 3, 1, 0, 8, 2, 8, 0, 7, 5, 0, 6, 6, 2])
   expect total(tab) == "$100" and copied_link(tab) == "https://page.test/?voyage=2026-12-25"
@@ -74,7 +66,7 @@ test "a link to a day's cargo is the same in any time zone, and counts for its o
 test "the first and the last surprise have links" {
   tab = open_game("/?voyage=surprise-{each(0, 999_999_999)}")
   expect_fresh(tab, "Surprise Cargo", "$400")
-  expect carried(tab) == (1, "2")
+  expect on_crane(tab) == "1 cell for port 2"
 }
 
 test "the first and the last date have links, and their games are saved" {
@@ -82,7 +74,7 @@ test "the first and the last date have links, and their games are saved" {
   tab = open_game("/?voyage={date}")
   drop_at(tab, [0])
   tab.visit("/")
-  expect voyage_name(tab) == "Cargo of {date}" and tab.count(css(".stowed")) == 1
+  expect voyage_name(tab) == "Cargo of {date}" and aboard(tab) == 1
 }
 
 test "a friend gets the voyage that was chosen from the list, on another day and in another zone" {
@@ -140,7 +132,7 @@ test "a reload keeps a link's voyage, and then its game and its fees" {
   drop_at(tab, [0])
   tab.press("b")
   expect_reload_changes_nothing(tab)
-  expect tab.count(css(".stowed")) == 1 and fees(tab) == "$25" and tab.count(role(:dialog)) == 0
+  expect aboard(tab) == 1 and fees(tab) == "$25" and tab.count(role(:dialog)) == 0
 }
 
 const question = role(:dialog, "Give up this game?")

@@ -1,11 +1,13 @@
 import test_tabs { becomes_true, css, open_tab, role, wait }
-import ./player { aim_at, cell_of, choose, costly_stow, drop_at, open_game, position, screens }
+import ./player {
+  aboard, aim_at, cell_of, choose, costly_stow, drop_at, on_crane, open_game, position, screens,
+}
 
 with test_tabs
 
 test "the first container hangs from a crane that sweeps and swings" {
   tab = open_tab("/")
-  expect tab.texts(css(".carried")) == ["5"]
+  expect on_crane(tab) == "1 cell for port 5"
   expect position(tab, css(".trolley")).0.is_near(180.0, 5.0)
 
   // After a quarter of a swing, the container is 0.35 of a cell ahead of the trolley.
@@ -24,7 +26,7 @@ test "Space drops the container, and its swing carries it on into the next colum
   tab.press("space")
   wait(1s)
   expect cell_of(tab, 0) == (4, 0)
-  expect tab.texts(css(".stowed")) == ["5"] and tab.texts(css(".carried")) == ["4"]
+  expect tab.texts(css(".stowed")) == ["5"] and on_crane(tab) == "2 cells for port 4"
 }
 
 test "a second press while a container is falling does nothing" {
@@ -33,7 +35,7 @@ test "a second press while a container is falling does nothing" {
   wait(200ms)
   tab.press("space")
   wait(3s)
-  expect tab.count(css(".stowed")) == 1 and cell_of(tab, 0) == (3, 0)
+  expect aboard(tab) == 1 and cell_of(tab, 0) == (3, 0)
 }
 
 test "holding Space down drops only one container" {
@@ -42,14 +44,14 @@ test "holding Space down drops only one container" {
   wait(3s)
   tab.key_repeat("space")
   wait(2s)
-  expect tab.count(css(".stowed")) == 1 and tab.texts(css(".carried")) == ["4"]
+  expect aboard(tab) == 1 and on_crane(tab) == "2 cells for port 4"
 }
 
 test "the other mouse button drops nothing" {
   tab = open_game()
   tab.right_click(each(role(:img, "The ship"), "Drop"))
   wait(1s)
-  expect tab.count(css(".stowed")) == 0
+  expect aboard(tab) == 0
 }
 
 test "the crane reaches both ends of the widest hold" {
@@ -103,11 +105,11 @@ test "a finger drops one container, on the picture or on the button" {
   tab = open_game()
   tab.tap(role(:img, "The ship"))
   wait(1s)
-  expect tab.count(css(".stowed")) == 1
+  expect aboard(tab) == 1
   aim_at(tab, 0)
   tab.tap("Drop")
   wait(3s)
-  expect tab.count(css(".stowed")) == 2
+  expect aboard(tab) == 2
 }
 
 test "a press that's held past the last drop doesn't set sail" {

@@ -1,6 +1,7 @@
 import test_tabs { BrowserTab, css, role, wait }
 import ./player {
-  choose, copied_link, costly_stow, drop_at, fees, finish, open_game, par_stow, resume, status,
+  aboard, choose, copied_link, costly_stow, drop_at, fees, finish, open_game, par_stow, resume,
+  status, total,
 }
 
 with test_tabs
@@ -15,7 +16,7 @@ test "the bill lists each port's lifts, and rates the total against par" {
     "Lifts at Bluehaven 0 $0",
     "Lifts at Port Violet 0 $0",
   ]
-  expect tab.texts(css(".total span")) == ["Total", "$300"]
+  expect total(tab) == "$300"
   expect tab.is_visible("$300 over par") and tab.name_of(css("dialog .stars")) == "2 of 3 stars"
 }
 
@@ -30,7 +31,7 @@ test "the bill lists bad drops and cargo that was left ashore" {
     "Bad drops 1 $50",
     "Left ashore 2 $800",
   ]
-  expect tab.texts(css(".total span")) == ["Total", "$950"] and fees(tab) == "$950"
+  expect total(tab) == "$950" and fees(tab) == "$950"
   expect tab.name_of(css("dialog .stars")) == "1 of 3 stars"
 }
 
@@ -64,7 +65,7 @@ test "the bill can be closed and opened again, and trying again starts afresh" {
   expect tab.count(role(:dialog)) == 0
   tab.click("See the bill")
   tab.click("Try again")
-  expect fees(tab) == "$0" and tab.count(css(".stowed")) == 0
+  expect fees(tab) == "$0" and aboard(tab) == 0
 
   tab.press("space")
   wait(1s)
@@ -76,7 +77,7 @@ test "the bosun's stow can be seen and sailed, and earns no record" {
   finish(tab, costly_stow)
   tab.click("Bosun's stow")
   expect status(tab) == "This is how the bosun would stow her."
-  expect tab.count(css(".stowed")) == 10 and fees(tab) == "$0"
+  expect aboard(tab) == 10 and fees(tab) == "$0"
 
   tab.press("space")
   tab.click("Skip to the bill")
@@ -146,7 +147,7 @@ test "a long bill's fees are whole on a small touch screen" {
     and is_in_view(tab, css("dialog .stars"))
   expect tab.texts(css("td:last-child"))
     == ["$100", "$0", "$0", "$0", "$0", "$50", "$1,200", "$25", "$50"]
-  expect tab.texts(css(".total span")) == ["Total", "$1,425"]
+  expect total(tab) == "$1,425"
   expect_lines_whole(tab)
 }
 

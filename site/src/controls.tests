@@ -1,5 +1,7 @@
 import test_tabs { BrowserTab, css, role, wait }
-import ./player { choose, costly_stow, drop_at, fees, finish, game_shown, open_game, voyage_name }
+import ./player {
+  aboard, choose, costly_stow, drop_at, fees, finish, game_shown, open_game, voyage_name,
+}
 import ./toolbar { commands }
 
 with test_tabs
@@ -74,7 +76,7 @@ const question = role(:dialog, "Give up this game?")
 fn has_seven_aboard(tab: BrowserTab) -> Bool {
   tab.count(css("dialog")) == 0
     and voyage_name(tab) == "Maiden Voyage"
-    and tab.count(css(".stowed")) == 7
+    and aboard(tab) == 7
     and fees(tab) == "$100"
 }
 
@@ -97,9 +99,9 @@ test "a game under way is given up only by agreeing to it" {
 
   tab.press("r")
   tab.click("Give up")
-  expect tab.count(css(".stowed")) == 0 and fees(tab) == "$0"
+  expect aboard(tab) == 0 and fees(tab) == "$0"
   tab.reload()
-  expect tab.count(css(".stowed")) == 0 and fees(tab) == "$0"
+  expect aboard(tab) == 0 and fees(tab) == "$0"
   tab.press("r")
   expect tab.count(css("dialog")) == 0
 }
@@ -147,7 +149,7 @@ test "the question stops the clock, even for a first container that's still fall
   expect tab.is_visible(question) and state(tab) == before
   tab.click("Keep playing")
   wait(1s)
-  expect tab.count(css(".stowed")) == 1
+  expect aboard(tab) == 1
 }
 
 test "a game that's given up for another voyage doesn't come back" {
@@ -158,7 +160,7 @@ test "a game that's given up for another voyage doesn't come back" {
   tab.click("Give up")
   expect voyage_name(tab) == "Night Shift" and tab.is_focused("Drop")
   tab.reload()
-  expect tab.count(css(".stowed")) == 0
+  expect aboard(tab) == 0
 }
 
 test "a surprise is always another voyage, and so is another day's cargo" {
@@ -167,19 +169,19 @@ test "a surprise is always another voyage, and so is another day's cargo" {
   drop_at(tab, [0])
   choose(tab, "Surprise Cargo")
   tab.click("Give up")
-  expect tab.count(css(".stowed")) == 0
+  expect aboard(tab) == 0
 
   choose(tab, "Today's Cargo")
   drop_at(tab, [0])
   choose(tab, "Today's Cargo")
-  expect tab.count(css("dialog")) == 0 and tab.count(css(".stowed")) == 1
+  expect tab.count(css("dialog")) == 0 and aboard(tab) == 1
 
   tab.hide()
   wait(24h)
   tab.show()
   choose(tab, "Today's Cargo")
   tab.click("Give up")
-  expect voyage_name(tab) == "Cargo of 2027-03-02" and tab.count(css(".stowed")) == 0
+  expect voyage_name(tab) == "Cargo of 2027-03-02" and aboard(tab) == 0
 }
 
 test "nothing asks once the bill has been shown, or about the bosun's stow" {

@@ -3,8 +3,8 @@ import random
 import test_tabs { BrowserTab, css, role, wait }
 import ./charters { Route }
 import ./player {
-  aim_at, choose, costly_stow, drop_at, fees, fees_by_port, give_up, number, open_game, position,
-  screens, status,
+  aboard, aim_at, choose, costly_stow, drop_at, fees, fees_by_port, give_up, on_crane, open_game,
+  position, screens, status,
 }
 
 with test_tabs
@@ -25,12 +25,12 @@ test "the Drop button drops once, however long it's held, and works by Enter too
   wait(2s)
   tab.pointer_up()
   wait(2s)
-  expect tab.count(css(".stowed")) == 1 and fees(tab) == "$0"
+  expect aboard(tab) == 1 and fees(tab) == "$0"
 
   aim_at(tab, 0)
   tab.press_in("Drop", "enter")
   wait(1s)
-  expect tab.count(css(".stowed")) == 2
+  expect aboard(tab) == 2
 }
 
 test "each drop's cost is told, tagged and charged to the right port" {
@@ -59,7 +59,7 @@ test "containers that have no place are left ashore at $400 each" {
   // This leaves the columns 0, 2, 1, 2, 0 and 2 high, where nothing of two cells can stand.
   drop_at(tab, [3, 1, 3, 5, 5, 1])
   expect status(tab) == "That leaves 2 containers ashore with no place: $800."
-  expect tab.texts(css(".carried")) == ["5"] and tab.texts(css(".queue li")) == ["2"]
+  expect on_crane(tab) == "1 cell for port 5" and tab.texts(css(".queue li")) == ["2"]
   expect fees(tab) == "$800"
 }
 
@@ -94,7 +94,7 @@ test "a drop over the top of the hold costs $50 each time, and isn't stowed" {
   expect fees(tab) == "$200"
   drop_at(tab, [0, 0])
   expect status(tab) == "That's over the top of the hold. Taking it back costs $50."
-  expect fees(tab) == "$300" and tab.count(css(".stowed")) == 5
+  expect fees(tab) == "$300" and aboard(tab) == 5
 }
 
 test "a click that's made without a pointer, as by a screen reader, drops a container" {
@@ -103,7 +103,7 @@ test "a click that's made without a pointer, as by a screen reader, drops a cont
   // A click's detail is how many times the pointer was pressed.
   tab.fire_event("Drop", "click", detail: "0")
   wait(1s)
-  expect tab.count(css(".stowed")) == 1
+  expect aboard(tab) == 1
 }
 
 // What a screen reader calls each container in this list.
@@ -135,14 +135,10 @@ test "containers that were left ashore are shown in order, until she sails" {
 // that it came.
 fn expect_each_shown_once(tab: BrowserTab, cargo: [Container]) {
   elsewhere = cargo.filter(it => tab.count(css(".stowed[data-id='{it.id}']")) == 0)
-  expect tab.count(css(".stowed")) + elsewhere.size == cargo.size
+  expect aboard(tab) + elsewhere.size == cargo.size
 
   (ashore, queue) = (listed(tab, ".ashore"), listed(tab, ".queue"))
-  carried = tab.texts(css(".carried")).map(port => {
-    cells = (number(tab, css(".carried .side"), "width") / 60.0).round().to_int_clamped()
-    "{cells.with_noun("cell")} for port {port}"
-  })
-
+  carried: List<Text> = if on_crane(tab) is some(name) { [name] } else { [] }
   expect ashore + carried + queue
     == elsewhere.map(it => "{it.length.with_noun("cell")} for port {it.port.number()}")
   expect tab.has_text(css("footer"), "The quay is clear") == (ashore + queue).is_empty()
@@ -154,7 +150,7 @@ test "until she sails, every container is shown in just one place" {
   (route, seed) = each((Route.maiden, 0), (:maiden, 1), (:bridges, 2), (:night_shift, 3))
   choose(tab, route.title)
   var rng = random.new(seed)
-  while tab.count(css(".carried")) == 1 {
+  while on_crane(tab) is not none {
     wait(100ms * rng.below(30))
     tab.press("space")
 
@@ -288,8 +284,8 @@ test "a small phone shows the queue's count, the whole hold and all three button
 
   tab.tap("Ask the bosun, $25")
   wait(1s)
-  expect tab.count(css(".stowed")) == 0 and fees(tab) == "$25"
+  expect aboard(tab) == 0 and fees(tab) == "$25"
   tab.press("space")
   wait(1s)
-  expect tab.count(css(".stowed")) == 1 and queue_count(tab) == ["22 in the queue"]
+  expect aboard(tab) == 1 and queue_count(tab) == ["22 in the queue"]
 }

@@ -2,8 +2,8 @@ import random
 import test_tabs { BrowserTab, css, role, wait }
 import ./charters { Route }
 import ./player {
-  aim_at, amount, cell_of, choose, costly_stow, drop_at, expect_reload_changes_nothing, fees,
-  finish, game_shown, load_anyhow, open_game, records, voyage_name, warnings,
+  aboard, aim_at, amount, cell_of, choose, costly_stow, drop_at, expect_reload_changes_nothing,
+  fees, finish, game_shown, load_anyhow, on_crane, open_game, records, total, voyage_name, warnings,
 }
 
 with test_tabs
@@ -14,17 +14,16 @@ test "a reload keeps the hold, the queue and the fees, and the game can be finis
   // The second drop is a bad one.
   drop_at(tab, [0, 0, 1, 3, 1, 0, 4, 3])
   tab.reload()
-  expect tab.count(css(".stowed")) == 7 and fees(tab) == "$150"
+  expect aboard(tab) == 7 and fees(tab) == "$150"
   expect List.filled_by(7, id => cell_of(tab, id))
     == [(0, 0), (1, 0), (3, 0), (1, 1), (0, 1), (4, 0), (3, 1)]
-  expect tab.texts(css(".carried")) == ["1"]
-  expect tab.attribute(css(".carried .side"), "width") == "118"
+  expect on_crane(tab) == "2 cells for port 1"
   expect tab.texts(css(".queue li")) == ["5", "2"] and tab.texts(css(".queue .length-2")) == ["2"]
 
   drop_at(tab, [3, 3, 0])
   tab.click("Set sail")
   tab.click("Skip to the bill")
-  expect tab.texts(css(".total span")) == ["Total", "$350"]
+  expect total(tab) == "$350"
 }
 
 test "a bad drop that's falling at a reload is charged" {
@@ -34,9 +33,8 @@ test "a bad drop that's falling at a reload is charged" {
   tab.press("space")
   expect fees(tab) == "$0"
   tab.reload()
-  expect tab.count(css(".stowed")) == 1 and fees(tab) == "$50"
-  expect tab.texts(css(".carried")) == ["4"]
-  expect tab.attribute(css(".carried .side"), "width") == "118"
+  expect aboard(tab) == 1 and fees(tab) == "$50"
+  expect on_crane(tab) == "2 cells for port 4"
 }
 
 // Lets go at some moment, and reloads before or after it lands. It has to do what its marker said.
@@ -45,12 +43,12 @@ fn drop_and_reload(tab: BrowserTab, edit rng: random.Rng) {
   label = tab.texts(css(".label"))
   is_bad = label == ["No support"] or label == ["Too high"]
   due = amount(fees(tab)) + (if is_bad { 50 } else { label.sum(text => amount(text)) })
-  aboard = tab.count(css(".stowed")) + (if is_bad { 0 } else { 1 })
+  stowed = aboard(tab) + (if is_bad { 0 } else { 1 })
   place = if is_bad { none } else { tab.attribute(css(".ghost[transform]"), "transform") }
 
   tab.press("space")
   if rng.below(2) == 0 { tab.reload() } else { wait(1s) }
-  expect amount(fees(tab)) == due and tab.count(css(".stowed")) == aboard
+  expect amount(fees(tab)) == due and aboard(tab) == stowed
   if place is some(spot) { expect tab.count(css(".stowed[transform='{spot}']")) == 1 }
   expect_reload_changes_nothing(tab)
 }
@@ -59,7 +57,7 @@ test "a reload changes nothing, after any drop of a game or in the middle of one
   set_time_limit(120s)
   tab = open_game()
   var rng = random.new(each(0..3))
-  while tab.count(css(".carried")) == 1 { drop_and_reload(tab, edit rng) }
+  while on_crane(tab) is not none { drop_and_reload(tab, edit rng) }
 }
 
 test "a reload changes nothing, on any voyage" {
@@ -72,7 +70,7 @@ test "a reload changes nothing, on any voyage" {
 }
 
 fn is_fresh(tab: BrowserTab, name: Str) -> Bool {
-  voyage_name(tab) == name and tab.count(css(".stowed")) == 0 and fees(tab) == "$0"
+  voyage_name(tab) == name and aboard(tab) == 0 and fees(tab) == "$0"
 }
 
 test "a ship that had sailed comes back loaded, until her bill has been shown" {
@@ -81,7 +79,7 @@ test "a ship that had sailed comes back loaded, until her bill has been shown" {
   tab.click("Set sail")
   wait(10s)
   tab.reload()
-  expect tab.count(css(".stowed")) == 10 and fees(tab) == "$300" and tab.is_visible("Set sail")
+  expect aboard(tab) == 10 and fees(tab) == "$300" and tab.is_visible("Set sail")
 
   finish(tab, [])
   tab.reload()
@@ -152,7 +150,7 @@ test "play goes on if the browser can't save, and the next save has the whole ga
   tab = open_game()
   tab.set_storage_full(true)
   drop_at(tab, [0, 1, 3])
-  expect tab.count(css(".stowed")) == 3
+  expect aboard(tab) == 3
   expect warnings(tab) == ["This browser can't save your game, but you can play on."]
 
   tab.set_storage_full(false)
@@ -167,7 +165,7 @@ test "a game that ends while the browser can't save doesn't come back half playe
   finish(tab, costly_stow[3..])
   expect tab.is_visible("$300 over par")
   tab.reload()
-  expect tab.count(css(".stowed")) == 0
+  expect aboard(tab) == 0
 }
 
 test "tabs play their own games, and the one that was dropped in last comes back" {
@@ -176,8 +174,8 @@ test "tabs play their own games, and the one that was dropped in last comes back
   drop_at(first, [0])
   drop_at(second, [0])
   drop_at(first, [1])
-  expect voyage_name(second) == "Night Shift" and second.count(css(".stowed")) == 1
-  expect voyage_name(first) == "Maiden Voyage" and first.count(css(".stowed")) == 2
+  expect voyage_name(second) == "Night Shift" and aboard(second) == 1
+  expect voyage_name(first) == "Maiden Voyage" and aboard(first) == 2
 
   second.reload()
   expect game_shown(second) == game_shown(first)

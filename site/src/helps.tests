@@ -1,21 +1,14 @@
 import test_tabs { BrowserTab, css, role, wait }
 import ./player {
-  aim_at, amount, choose, costly_stow, drop_at, expect_reload_changes_nothing, fees, finish,
-  game_shown, number, open_game, position, records, screens, status, voyage_name, warnings,
+  aboard, aim_at, amount, choose, costly_stow, drop_at, expect_reload_changes_nothing, fees, finish,
+  game_shown, number, on_crane, open_game, position, records, screens, status, total, voyage_name,
+  warnings,
 }
 
 with test_tabs
 
 const ask = "Ask the bosun, $25"
 const undo = "Undo, $50"
-
-fn aboard(tab: BrowserTab) -> Int { tab.count(css(".stowed")) }
-
-// The port and the length of the container on the crane.
-fn on_crane(tab: BrowserTab) -> (Text, Int) {
-  cells = (number(tab, css(".carried .side"), "width") / 60.0).round().to_int_clamped()
-  (tab.texts(css(".carried")).join(""), cells)
-}
 
 // The column and the tier of the bosun's mark. Cells are 60 by 44.
 fn mark(tab: BrowserTab) -> (Int, Int)? {
@@ -45,7 +38,8 @@ test "an undo brings back those ashore, and takes the drop's fees off the bill" 
   tab.click(undo)
   for _ in 0..2 {
     expect aboard(tab) == 5 and tab.count(css(".ashore")) == 0 and fees(tab) == "$50"
-    expect on_crane(tab) == ("3", 1) and tab.texts(css(".queue li")) == ["2", "1", "5", "2"]
+    expect on_crane(tab) == "1 cell for port 3"
+      and tab.texts(css(".queue li")) == ["2", "1", "5", "2"]
     expect tab.texts(css(".queue .length-2")) == ["2", "1", "2"]
     expect status(tab) == "Undone for $50: the 3 is back on the crane, with 2 fewer ashore."
     expect_reload_changes_nothing(tab)
@@ -56,12 +50,12 @@ test "undos go back to an empty hold, across a reload, and leave the game under 
   tab = open_game()
   drop_at(tab, [0, 0, 1])
   tab.press("u")
-  expect aboard(tab) == 1 and on_crane(tab) == ("4", 2) and fees(tab) == "$100"
+  expect aboard(tab) == 1 and on_crane(tab) == "2 cells for port 4" and fees(tab) == "$100"
 
   tab.reload()
   for _ in 0..2 {
     tab.press("u")
-    expect aboard(tab) == 0 and on_crane(tab) == ("5", 1) and fees(tab) == "$150"
+    expect aboard(tab) == 0 and on_crane(tab) == "1 cell for port 5" and fees(tab) == "$150"
     expect tab.is_disabled(undo)
   }
 
@@ -91,7 +85,7 @@ test "a loaded ship can be undone until she sails, and each full load counts for
   tab.click("Skip to the bill")
   expect tab.texts(css("tbody tr"))[0] == "Lifts at Redcliff 1 $100"
   expect tab.texts(css("tbody tr"))[5..] == ["Undos 3 $150"]
-  expect tab.texts(css(".total span")) == ["Total", "$250"] and fees(tab) == "$250"
+  expect total(tab) == "$250" and fees(tab) == "$250"
   expect tab.name_of(css("dialog .stars")) == "2 of 3 stars"
   tab.press("escape")
   expect records(tab).0[0] == "Best $200"
@@ -146,7 +140,7 @@ test "the bosun sees what the marker can't, and his mark lasts until a stow or a
   tab = open_game()
   choose(tab, "Building Bridges")
   drop_at(tab, [0, 3, 3, 5, 1, 5, 0, 4, 7])
-  expect fees(tab) == "$0" and on_crane(tab) == ("1", 3)
+  expect fees(tab) == "$0" and on_crane(tab) == "3 cells for port 1"
   for column in [1, 4] {
     aim_at(tab, column)
     expect tab.count(css(".label")) == 0
@@ -167,7 +161,7 @@ test "the bosun sees what the marker can't, and his mark lasts until a stow or a
 
   finish(tab, [4, 2, 2])
   expect tab.texts(css("tbody tr"))[5..] == ["Bad drops 1 $50", "Advice 2 $50", "Undos 1 $50"]
-  expect tab.texts(css(".total span")) == ["Total", "$150"]
+  expect total(tab) == "$150"
 }
 
 test "the mark goes if its container is stowed elsewhere, or at an undo" {
@@ -196,7 +190,7 @@ test "a player who always asks and follows pays for nothing but the advice" {
 
   finish(tab, [])
   expect tab.texts(css("tbody tr"))[5..] == ["Advice 10 $250"]
-  expect tab.texts(css(".total span")) == ["Total", "$250"]
+  expect total(tab) == "$250"
   expect tab.name_of(css("dialog .stars")) == "2 of 3 stars"
 }
 
@@ -222,7 +216,7 @@ test "a game that was saved before there were helps can be undone, but not in a 
   tab.reload()
   expect aboard(tab) == 7 and fees(tab) == "$150"
   tab.press("u")
-  expect aboard(tab) == 6 and on_crane(tab) == ("2", 2) and fees(tab) == "$100"
+  expect aboard(tab) == 6 and on_crane(tab) == "2 cells for port 2" and fees(tab) == "$100"
 
   aim_at(tab, 0)
   for key in ["space", "u", "b"] { tab.press(key) }

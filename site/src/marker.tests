@@ -3,7 +3,7 @@
 import test_tabs { css, wait }
 import ./charters { Route }
 import ./layout { hanging_spot }
-import ./player { aim_at, cell_of, drop_at, fees, give_up, number, open_game, position }
+import ./player { aim_at, cell_of, drop_at, fees, give_up, number, on_crane, open_game, position }
 
 with test_tabs
 
@@ -38,7 +38,7 @@ test "an unsupported container is warned of, and goes back to the crane if it's 
   drop_at(tab, [2])
   tab.press("space")
   wait(2s)
-  expect tab.texts(css(".stowed")) == ["5"] and tab.texts(css(".carried")) == ["4"]
+  expect tab.texts(css(".stowed")) == ["5"] and on_crane(tab) == "2 cells for port 4"
   expect tab.count(css(".marker")) == 1
 }
 

@@ -1,5 +1,5 @@
 import test_tabs { BrowserTab, css, role, wait }
-import ./player { aim_at, costly_stow, drop_at, fees, finish, open_game, warnings }
+import ./player { aboard, aim_at, costly_stow, drop_at, fees, finish, open_game, warnings }
 
 with test_tabs
 
@@ -11,7 +11,7 @@ fn double_click_drops_nothing(tab: BrowserTab, target: Str) {
   tab.point_at(target, box.width / 2.0, box.height - 10.0)
   tab.double_click(target)
   wait(1s)
-  expect tab.count(role(:dialog)) == 0 and tab.count(css(".stowed")) == 0 and fees(tab) == "$0"
+  expect tab.count(role(:dialog)) == 0 and aboard(tab) == 0 and fees(tab) == "$0"
 }
 
 test "a double click that closes a dialog drops nothing, whatever is behind it" {
@@ -47,10 +47,10 @@ test "a finger drops nothing just after a dialog has closed, and drops again in 
   wait(250ms)
 
   // There's a marker for as long as the crane is holding the container.
-  expect tab.count(css(".marker")) == 1 and tab.count(css(".stowed")) == 0
+  expect tab.count(css(".marker")) == 1 and aboard(tab) == 0
   tab.tap(target)
   wait(1s)
-  expect tab.count(css(".stowed")) == 1
+  expect aboard(tab) == 1
 }
 
 test "Space drops at once after a dialog has closed, and so does a click after starting over" {
@@ -59,7 +59,7 @@ test "Space drops at once after a dialog has closed, and so does a click after s
   tab.click("Close")
   tab.press("space")
   wait(1s)
-  expect tab.count(css(".stowed")) == 1
+  expect aboard(tab) == 1
 
   tab.press("r")
   tab.click("Give up")
@@ -86,7 +86,7 @@ test "a double click neither answers the question that it opens, nor drops after
     wait(600ms)
     tab.double_click("Keep playing")
     wait(1s)
-    expect tab.count(role(:dialog)) == 0 and tab.count(css(".stowed")) == 1 and fees(tab) == "$0"
+    expect tab.count(role(:dialog)) == 0 and aboard(tab) == 1 and fees(tab) == "$0"
   }
 
   tab.press("r")
@@ -101,12 +101,12 @@ test "a double click that dismisses a warning drops nothing, and a later click d
   aim_at(tab, 0)
   tab.double_click("Dismiss")
   wait(1s)
-  expect warnings(tab) == [] and tab.count(css(".stowed")) == 1 and fees(tab) == "$0"
+  expect warnings(tab) == [] and aboard(tab) == 1 and fees(tab) == "$0"
 
   aim_at(tab, 2)
   tab.click(role(:img, "The ship"))
   wait(1s)
-  expect tab.count(css(".stowed")) == 2 and fees(tab) == "$0"
+  expect aboard(tab) == 2 and fees(tab) == "$0"
 }
 
 type Warning = bad_link | bad_game | bad_logbook | cannot_save

@@ -1,5 +1,7 @@
 import test_tabs { BrowserTab, becomes_true, css, wait }
-import ./player { cell_of, costly_stow, drop_at, fees, fees_by_port, give_up, open_game, status }
+import ./player {
+  aboard, cell_of, costly_stow, drop_at, fees, fees_by_port, give_up, open_game, status,
+}
 
 with test_tabs
 
@@ -69,7 +71,7 @@ test "skipping, even while paused, charges the same fees" {
   tab.click("Pause")
   tab.click("Skip to the bill")
   expect fees_by_port(tab) == ["$200", "$100", "$0", "$0", "$0"] and fees(tab) == "$300"
-  expect tab.count(css(".stowed")) == 0
+  expect aboard(tab) == 0
 }
 
 test "a whole game plays through with the sound on" {

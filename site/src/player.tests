@@ -68,6 +68,22 @@ pub fn voyage_name(tab: BrowserTab) -> Text { tab.texts(css("header hgroup p")).
 pub fn status(tab: BrowserTab) -> Text { tab.texts(css("footer [role=status]")).join("") }
 pub fn fees(tab: BrowserTab) -> Text { tab.texts(css(".fees")).join("") }
 pub fn fees_by_port(tab: BrowserTab) -> List<Text> { tab.texts(css("header li small")) }
+pub fn aboard(tab: BrowserTab) -> Int { tab.count(css(".stowed")) }
+
+// The container on the crane, in the words that the queue has for one, as in "2 cells for port 4".
+pub fn on_crane(tab: BrowserTab) -> Text? {
+  port = try tab.texts(css(".carried")).first()
+  width = number(tab, css(".carried .side"), "width") + 2.0
+  cells = (width / 60.0).to_int_clamped()
+  expect width == F64(cells * 60)
+  "{cells.with_noun("cell")} for port {port}"
+}
+
+// The amount at the foot of the bill.
+pub fn total(tab: BrowserTab) -> Text {
+  ["Total", sum] = tab.texts(css(".total span")) else panic("the bill shows no total")
+  sum
+}
 
 // The words of each toast that warns, without its button.
 pub fn warnings(tab: BrowserTab) -> List<Text> {
@@ -170,7 +186,7 @@ pub fn amount(text: Str) -> Int {
 // Drops each container at the first firm place that the marker shows, and expects the fees to go up
 // by the marker's price.
 pub fn load_anyhow(tab: BrowserTab) {
-  while tab.count(css(".carried")) == 1 {
+  while on_crane(tab) is not none {
     expect becomes_true(60s, () => {
       label = tab.texts(css(".label"))
       tab.count(css(".marker")) == 1 and label != ["No support"] and label != ["Too high"]

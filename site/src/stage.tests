@@ -1,6 +1,6 @@
 import random
 import test_tabs { BrowserTab, css, wait }
-import ./player { costly_stow, drop_at, fees, open_game, resume }
+import ./player { aboard, costly_stow, drop_at, fees, open_game, resume }
 
 with test_tabs
 
@@ -43,7 +43,7 @@ test "a short window shows the hold and the crane, and B, Space and U leave them
     expect_reachable(tab, target, size)
   }
 
-  expect fees(tab) == "$75" and tab.count(css(".stowed")) == 0
+  expect fees(tab) == "$75" and aboard(tab) == 0
 }
 
 // This stow of Gale Warning leaves eleven ashore.
@@ -153,5 +153,5 @@ test "in the smallest window, a finger scrolls to the top bar and back, and drop
   expect is_whole(tab, "Voyages") and not is_whole(tab, "Drop")
   swipe(tab, ".fees", -65.0)
   swipe(tab, "[role=status]", -150.0)
-  expect is_whole(tab, "Drop") and tab.count(css(".stowed")) == 0 and fees(tab) == "$0"
+  expect is_whole(tab, "Drop") and aboard(tab) == 0 and fees(tab) == "$0"
 }

@@ -1,5 +1,5 @@
 import test_tabs { css, open_tab, role, wait }
-import ./player { costly_stow, drop_at, fees, give_up, open_game, position }
+import ./player { aboard, costly_stow, drop_at, fees, give_up, on_crane, open_game, position }
 
 with test_tabs
 
@@ -8,8 +8,8 @@ test "starting over clears the hold and the fees, even halfway through a bad dro
   drop_at(tab, [2, 2])
   give_up(tab)
   wait(3s)
-  expect tab.count(css(".stowed")) == 0 and fees(tab) == "$0"
-  expect tab.texts(css(".carried")) == ["5"] and tab.count(css(".marker")) == 1
+  expect aboard(tab) == 0 and fees(tab) == "$0"
+  expect on_crane(tab) == "1 cell for port 5" and tab.count(css(".marker")) == 1
 }
 
 test "R in the middle of a voyage goes back to the quay, and no bill follows" {
@@ -33,14 +33,14 @@ test "the keys open the dialogs, and nothing is dropped while one is open" {
   expect tab.is_visible(role(:dialog, "How to play"))
   tab.press("space")
   wait(2s)
-  expect tab.count(css(".stowed")) == 0
+  expect aboard(tab) == 0
 
   // The clock stops for a dialog, so a drop that had got through would land after it's closed.
   tab.press("?")
   tab.press_in("Run the crane at half speed", "space")
   tab.press("escape")
   wait(2s)
-  expect tab.count(role(:dialog)) == 0 and tab.count(css(".stowed")) == 0
+  expect tab.count(role(:dialog)) == 0 and aboard(tab) == 0
 }
 
 test "the slow crane takes twice as long, and is remembered" {

@@ -1,7 +1,7 @@
 import test_tabs { BrowserTab, css, open_tab, wait }
 import ./player {
-  aim_at, choose, clean_stow, costly_stow, drop_at, fees, finish, give_up, load_anyhow, open_game,
-  par_stow, position, records, voyage_name,
+  aboard, aim_at, choose, clean_stow, costly_stow, drop_at, fees, finish, give_up, load_anyhow,
+  open_game, par_stow, position, records, voyage_name,
 }
 
 with test_tabs
@@ -46,7 +46,7 @@ test "choosing a voyage while a container is falling starts it with an empty hol
   choose(tab, "Gale Warning")
   tab.click("Give up")
   wait(2s)
-  expect tab.count(css(".stowed")) == 0 and tab.count(css(".queue li")) == 23
+  expect aboard(tab) == 0 and tab.count(css(".queue li")) == 23
   expect tab.texts(css(".par")) == ["$300"]
 }
 
@@ -85,13 +85,13 @@ test "Space drops after the list has been used, by the mouse or by the keys" {
   tab.click("Voyages")
   tab.click("Close")
   drop_at(tab, [0])
-  expect tab.count(css(".stowed")) == 1
+  expect aboard(tab) == 1
 
   tab.press_in("Voyages", "enter")
   tab.press_in(css(".ticket", showing: "Night Shift"), "space")
   tab.press_in("Give up", "space")
   drop_at(tab, [0])
-  expect voyage_name(tab) == "Night Shift" and tab.count(css(".stowed")) == 1
+  expect voyage_name(tab) == "Night Shift" and aboard(tab) == 1
 }
 
 test "a record has the whole bill, and the stars that it earned against par" {
@@ -163,5 +163,5 @@ test "a double click on a voyage starts it, and drops nothing" {
   tab.click("Voyages")
   tab.double_click(css(".ticket", showing: "Night Shift"))
   wait(2s)
-  expect voyage_name(tab) == "Night Shift" and tab.count(css(".stowed")) == 0
+  expect voyage_name(tab) == "Night Shift" and aboard(tab) == 0
 }
