@@ -1,18 +1,13 @@
 import test_tabs { BrowserTab, css, open_tab, role, wait }
 import ./player {
-  aboard, choose, copied_link, costly_stow, drop_at, expect_reload_changes_nothing, fees, finish,
-  game_shown, load_anyhow, on_crane, open_game, records, total, voyage_name, warnings,
+  aboard, choose, copied_link, costly_stow, drop_at, expect_fresh, expect_reload_changes_nothing,
+  fees, finish, game_shown, load_anyhow, on_crane, open_game, question, records, total, voyage_name,
+  warnings,
 }
 
 with test_tabs
 
 const no_such_voyage = "That link doesn't name a voyage."
-
-fn expect_fresh(tab: BrowserTab, name: Str, par: Str) {
-  expect voyage_name(tab) == name and tab.texts(css(".par")) == [par]
-  expect aboard(tab) == 0 and fees(tab) == "$0"
-  expect tab.count(role(:dialog)) == 0 and warnings(tab) == []
-}
 
 test "a copied link opens its route afresh, whatever the logbook would open" {
   tab = open_game()
@@ -134,8 +129,6 @@ test "a reload keeps a link's voyage, and then its game and its fees" {
   expect_reload_changes_nothing(tab)
   expect aboard(tab) == 1 and fees(tab) == "$25" and tab.count(role(:dialog)) == 0
 }
-
-const question = role(:dialog, "Give up this game?")
 
 test "a link to another voyage asks first, and a game that's kept isn't asked about again" {
   tab = open_game(each("/", "/?voyage=surprise-1"))

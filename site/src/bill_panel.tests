@@ -154,7 +154,7 @@ test "a long bill's fees are whole on a small touch screen" {
 test "every line of a bill is whole, at any width from 320 and however large its fees" {
   set_time_limit(120s)
   (bad_drops, fee) = each((1, "$50"), (2000, "$100,000"))
-  tab = resume("maiden", [3] + List.filled(bad_drops, 3) + [1, 1], each(false, true))
+  tab = resume("maiden", [3] + List.filled(bad_drops, 3) + [1, 1], has_touch: each(false, true))
   tab.press("b")
   tab.press("u")
   finish(tab, [1, 3, 5, 1, 0])

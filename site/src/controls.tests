@@ -1,6 +1,6 @@
 import test_tabs { BrowserTab, css, role, wait }
 import ./player {
-  aboard, choose, costly_stow, drop_at, fees, finish, game_shown, open_game, voyage_name,
+  aboard, choose, costly_stow, drop_at, fees, finish, game_shown, open_game, question, voyage_name,
 }
 import ./toolbar { commands }
 
@@ -70,8 +70,6 @@ test "Space that goes down on a dialog's button still presses it, however long i
   tab.key_up("space")
   expect tab.count(role(:dialog)) == 0 and tab.is_visible("Building Bridges")
 }
-
-const question = role(:dialog, "Give up this game?")
 
 fn has_seven_aboard(tab: BrowserTab) -> Bool {
   tab.count(css("dialog")) == 0

@@ -1,10 +1,9 @@
-import json
 import random
 import test_tabs { BrowserTab, css, role, wait }
 import ./charters { Route }
 import ./player {
   aboard, aim_at, choose, costly_stow, drop_at, fees, fees_by_port, give_up, on_crane, open_game,
-  position, screens, status,
+  position, resume, screens, status,
 }
 
 with test_tabs
@@ -174,12 +173,9 @@ test "the quay is clear once the last container has left it, if none is ashore" 
 
 test "all that's ashore is in sight on any screen, apart from the queue" {
   set_time_limit(120s)
-  tab = open_game()
 
   // Of 60,000 random stows of Gale Warning, this one left the most ashore.
-  drops = [1, 3, 6, 2, 6, 9, 2, 6, 7, 7, 10, 10][..each(10, 12)]
-  tab.store(:local, "game", json.fill(`{"booking":{"route":"gale"},"drops":?,"stamp":""}`, drops))
-  tab.reload()
+  tab = resume("gale", [1, 3, 6, 2, 6, 9, 2, 6, 7, 7, 10, 10][..each(10, 12)])
   for (width, height) in screens {
     tab.resize(width, height)
     others =

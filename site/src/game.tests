@@ -2,8 +2,9 @@ import random
 import test_tabs { BrowserTab, css, role, wait }
 import ./charters { Route }
 import ./player {
-  aboard, aim_at, amount, cell_of, choose, costly_stow, drop_at, expect_reload_changes_nothing,
-  fees, finish, game_shown, load_anyhow, on_crane, open_game, records, total, voyage_name, warnings,
+  aboard, aim_at, amount, cell_of, choose, costly_stow, drop_at, expect_fresh,
+  expect_reload_changes_nothing, fees, finish, game_shown, load_anyhow, on_crane, open_game,
+  records, total, voyage_name, warnings,
 }
 
 with test_tabs
@@ -69,10 +70,6 @@ test "a reload changes nothing, on any voyage" {
   for _ in 0..3 { drop_and_reload(tab, edit rng) }
 }
 
-fn is_fresh(tab: BrowserTab, name: Str) -> Bool {
-  voyage_name(tab) == name and aboard(tab) == 0 and fees(tab) == "$0"
-}
-
 test "a ship that had sailed comes back loaded, until her bill has been shown" {
   tab = open_game()
   drop_at(tab, costly_stow)
@@ -83,7 +80,7 @@ test "a ship that had sailed comes back loaded, until her bill has been shown" {
 
   finish(tab, [])
   tab.reload()
-  expect is_fresh(tab, "Building Bridges") and warnings(tab) == []
+  expect_fresh(tab, "Building Bridges", "$0")
   expect records(tab) is (["Best $300", ..], ["2 of 3 stars"])
 }
 
@@ -119,7 +116,7 @@ test "the bosun's stow doesn't come back" {
   tab.click("Bosun's stow")
   tab.press("space")
   tab.reload()
-  expect is_fresh(tab, "Building Bridges")
+  expect_fresh(tab, "Building Bridges", "$0")
 }
 
 test "a saved game that can't be played on is dropped, and the player is told why just once" {
@@ -138,12 +135,12 @@ test "a saved game that can't be played on is dropped, and the player is told wh
   )
   tab.store(:local, "game", text)
   tab.reload()
-  expect is_fresh(tab, "Building Bridges")
-  expect warnings(tab) == ["Your game couldn't be restored, because what was saved {reason}."]
+  refusal = "Your game couldn't be restored, because what was saved {reason}."
+  expect_fresh(tab, "Building Bridges", "$0", told: [refusal])
   expect records(tab) is (["Best $50", "Not sailed yet", ..], ["2 of 3 stars"])
 
   tab.reload()
-  expect is_fresh(tab, "Building Bridges") and warnings(tab) == []
+  expect_fresh(tab, "Building Bridges", "$0")
 }
 
 test "play goes on if the browser can't save, and the next save has the whole game" {

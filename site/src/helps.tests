@@ -1,8 +1,8 @@
-import test_tabs { BrowserTab, css, role, wait }
+import test_tabs { BrowserTab, css, wait }
 import ./player {
   aboard, aim_at, amount, choose, costly_stow, drop_at, expect_reload_changes_nothing, fees, finish,
-  game_shown, number, on_crane, open_game, position, records, screens, status, total, voyage_name,
-  warnings,
+  game_shown, number, on_crane, open_game, position, question, records, screens, status, total,
+  voyage_name, warnings,
 }
 
 with test_tabs
@@ -27,7 +27,7 @@ fn follow_the_mark(tab: BrowserTab) {
 
 fn expect_asks_before_giving_up(tab: BrowserTab) {
   tab.press("r")
-  expect tab.is_visible(role(:dialog, "Give up this game?"))
+  expect tab.is_visible(question)
 }
 
 test "an undo brings back those ashore, and takes the drop's fees off the bill" {

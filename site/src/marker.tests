@@ -3,7 +3,9 @@
 import test_tabs { css, wait }
 import ./charters { Route }
 import ./layout { hanging_spot }
-import ./player { aim_at, cell_of, drop_at, fees, give_up, number, on_crane, open_game, position }
+import ./player {
+  aim_at, cell_of, drop_at, fees, give_up, number, on_crane, open_game, position, resume,
+}
 
 with test_tabs
 
@@ -109,10 +111,8 @@ test "the marker's label rises past the numbers that it would cover, and no furt
 
 test "no label or fee tag covers the number of a stowed container" {
   set_time_limit(120s)
-  tab = open_game()
-  drops = each("4,0,4,0,4", "4,1,2,2,2", "3,1,3,2,0,0,2,2")
-  tab.store(:local, "game", `{"booking":{"route":"maiden"},"drops":[` + drops + `],"stamp":""}`)
-  tab.reload()
+  stows: List<List<Int>> = [[4, 0, 4, 0, 4], [4, 1, 2, 2, 2], [3, 1, 3, 2, 0, 0, 2, 2]]
+  tab = resume("maiden", each(stows))
   wait(1s)
   numbers = tab.bounding_boxes(css(".stowed :is(.plate, text)"))
   for column in 0..6 {

@@ -1,6 +1,7 @@
 // Helpers that read the page and play it, going only by what's drawn.
 import json
-import test_tabs { BrowserTab, becomes_true, css, open_blank_tab, wait }
+import test_tabs { BrowserTab, becomes_true, css, open_blank_tab, role, wait }
+import ./play { Move }
 
 // The widths and heights of some phones, tablets and laptops.
 pub const screens = [(320, 568), (390, 780), (844, 390), (768, 1024), (900, 700), (1250, 700)]
@@ -44,10 +45,12 @@ pub fn open_game(
   tab
 }
 
-// Opens a saved game of this route, in which these drops were made.
-pub fn resume(route: Str, drops: [Int], has_touch: Bool) -> BrowserTab {
+// Opens a saved game of this route, in which these drops were made. It's written as the page writes
+// one.
+pub fn resume(route: Str, drops: [Int], has_touch: Bool = false) -> BrowserTab {
   tab = open_game(has_touch: has_touch)
-  game = json.fill(`{"booking":{"route":?},"drops":?,"stamp":""}`, route, drops.list())
+  moves = drops.map(column => Move.drop(column))
+  game = json.fill(`{"stet_version":2,"booking":{"route":?},"moves":?,"stamp":""}`, route, moves)
   tab.store(:local, "game", game)
   tab.reload()
   tab
@@ -57,6 +60,8 @@ pub fn choose(tab: BrowserTab, name: Str) {
   tab.click("Voyages")
   tab.click(css(".ticket", showing: name))
 }
+
+pub const question = role(:dialog, "Give up this game?")
 
 // Starts over, and agrees to give up the game that's under way.
 pub fn give_up(tab: BrowserTab) {
@@ -102,6 +107,13 @@ pub fn records(tab: BrowserTab) -> (List<Text>, List<Text>) {
 
   tab.click("Close")
   (texts, stars)
+}
+
+// This voyage is ready for its first drop, and the player has been told nothing else.
+pub fn expect_fresh(tab: BrowserTab, name: Str, par: Str, told: List<Text> = []) {
+  expect voyage_name(tab) == name and tab.texts(css(".par")) == [par]
+  expect aboard(tab) == 0 and fees(tab) == "$0"
+  expect tab.count(role(:dialog)) == 0 and warnings(tab) == told
 }
 
 // All that the page shows of a game, apart from the crane's place.

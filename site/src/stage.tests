@@ -88,7 +88,7 @@ test "in any window, the picture stays in view while each button and list is rea
     (10, [".queue li:first-child", ".queue li:last-child"]),
     (12, [".ashore li:first-child", ".fees"]),
   )
-  tab = resume("gale", stranding_stow[..count], each(false, true))
+  tab = resume("gale", stranding_stow[..count], has_touch: each(false, true))
   tab.press("b")
   before = fees(tab)
   targets =
@@ -99,7 +99,7 @@ test "in any window, the picture stays in view while each button and list is rea
 
 test "an undo brings the queue's front back, if it was scrolled away to see those ashore" {
   set_time_limit(120s)
-  tab = resume("gale", stranding_stow[..11], false)
+  tab = resume("gale", stranding_stow[..11])
   tab.resize(480, 256)
   tab.hover(css(".ashore li:last-child"))
   expect tab.bounding_box(css("footer [role=status]")).y < tab.bounding_box(css(".news")).y
@@ -111,7 +111,7 @@ test "an undo brings the queue's front back, if it was scrolled away to see thos
 
 test "in any window, the picture stays in view at sea, while each button is reached" {
   set_time_limit(120s)
-  tab = resume("maiden", costly_stow, each(false, true))
+  tab = resume("maiden", costly_stow, has_touch: each(false, true))
   tab.press("space")
   tab.press("space")
   for size in windows(0) {

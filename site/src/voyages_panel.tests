@@ -1,4 +1,4 @@
-import test_tabs { BrowserTab, css, open_tab, wait }
+import test_tabs { css, open_tab, wait }
 import ./player {
   aboard, aim_at, choose, clean_stow, costly_stow, drop_at, fees, finish, give_up, load_anyhow,
   open_game, par_stow, position, records, voyage_name,
@@ -6,20 +6,13 @@ import ./player {
 
 with test_tabs
 
-fn first_record(tab: BrowserTab) -> Text {
-  tab.click("Voyages")
-  text = tab.texts(css(".record"))[0]
-  tab.click("Close")
-  text
-}
-
 test "the best bill is kept, and a worse one doesn't replace it" {
   set_time_limit(120s)
   tab = open_game()
-  expect first_record(tab) == "Not sailed yet"
+  expect records(tab).0[0] == "Not sailed yet"
   finish(tab, costly_stow)
   tab.click("Try again")
-  expect first_record(tab) == "Best $300"
+  expect records(tab).0[0] == "Best $300"
 
   finish(tab, clean_stow)
   expect tab.is_visible("A perfect stow!")
@@ -77,7 +70,7 @@ test "a damaged logbook doesn't stop the game" {
   tab = open_game()
   tab.store(:local, "logbook", `{"best":{"maiden":{"total":0,"stars":9}}}`)
   tab.reload()
-  expect voyage_name(tab) == "Maiden Voyage" and first_record(tab) == "Not sailed yet"
+  expect voyage_name(tab) == "Maiden Voyage" and records(tab).0[0] == "Not sailed yet"
 }
 
 test "Space drops after the list has been used, by the mouse or by the keys" {
@@ -112,7 +105,7 @@ test "a loading that's given up earns no record" {
   tab = open_game()
   drop_at(tab, costly_stow[..9])
   give_up(tab)
-  expect first_record(tab) == "Not sailed yet"
+  expect records(tab).0[0] == "Not sailed yet"
 }
 
 test "a surprise leaves no record, and its bill leads back to the list" {
