@@ -1,9 +1,5 @@
 import test_tabs { BrowserTab, css, open_tab, role, wait }
-import ./player {
-  aboard, choose, copied_link, costly_stow, drop_at, expect_fresh, expect_reload_changes_nothing,
-  fees, finish, game_shown, load_anyhow, on_crane, open_game, question, records, total, voyage_name,
-  warnings,
-}
+import ./player { aboard, choose, copied_link, costly_stow, drop_at, expect_fresh, expect_reload_changes_nothing, fees, finish, game_shown, load_anyhow, on_crane, open_game, question, records, total, voyage_name, warnings }
 
 with test_tabs
 

@@ -115,19 +115,10 @@ test "Space that's held on See the bill leaves the bill open" {
   expect tab.texts(css("dialog h2")) == ["$300 over par"]
 }
 
-test "the bill's fees aren't cut off on a small phone" {
-  set_time_limit(120s)
-  tab = open_game()
-  tab.resize(320, 568)
-  tab.press("b")
-  finish(tab, costly_stow)
-  wait(1s)
-  expect tab.bounding_box(css("table")).width <= tab.bounding_box(css(".total")).width
-}
-
 // Each cell is inside the bill, and nothing in it is cut off or has to be scrolled sideways to.
 fn expect_lines_whole(tab: BrowserTab) {
   frame = tab.bounding_box(css(".total"))
+  expect tab.bounding_box(css("table")).width <= frame.width
   for cell in tab.bounding_boxes(css("th, td")) {
     expect frame.x - 0.5 <= cell.x and cell.x + cell.width <= frame.x + frame.width + 0.5
   }

@@ -1,11 +1,7 @@
 import random
 import test_tabs { BrowserTab, css, role, wait }
 import ./charters { Route }
-import ./player {
-  aboard, aim_at, amount, cell_of, choose, costly_stow, drop_at, expect_fresh,
-  expect_reload_changes_nothing, fees, finish, game_shown, load_anyhow, on_crane, open_game,
-  records, total, voyage_name, warnings,
-}
+import ./player { aboard, aim_at, amount, cell_of, choose, costly_stow, drop_at, expect_fresh, expect_reload_changes_nothing, fees, finish, game_shown, load_anyhow, on_crane, open_game, records, total, voyage_name, warnings }
 
 with test_tabs
 

@@ -1,7 +1,5 @@
 import test_tabs { BrowserTab, becomes_true, css, wait }
-import ./player {
-  aboard, cell_of, costly_stow, drop_at, fees, fees_by_port, give_up, open_game, status,
-}
+import ./player { aboard, cell_of, costly_stow, drop_at, fees, fees_by_port, give_up, open_game, status }
 
 with test_tabs
 

@@ -66,12 +66,17 @@ test "whatever is wrong with the others, every record that can be read is kept" 
 test "each kind of damage is told once, and its text is kept" {
   set_time_limit(120s)
   entry = each(Entry.all)
-  (entries, is_cut_short) = each(([entry, :sound], false), ([entry, entry], true))
+  logbooks: List<(List<Entry>, Bool)> = [
+    ([entry], false),
+    ([entry, :sound], false),
+    ([entry, entry], true),
+  ]
+  (entries, is_cut_short) = each(logbooks)
   text = logbook_of(entries, is_cut_short)
   tab = open_with_logbook(text)
 
   kept = entries.count(it => it.is_readable())
-  is_whole = kept == 2 and not is_cut_short
+  is_whole = kept == entries.size and not is_cut_short
   told: List<Text> = if is_whole {
     []
   } else if kept == 0 {
@@ -81,12 +86,15 @@ test "each kind of damage is told once, and its text is kept" {
   }
 
   expect warnings(tab) == told
+  expect voyage_name(tab) == Route.all[if entry.is_readable() { kept } else { 0 }].title
   expect tab.stored(:local, "logbook.unread") == if is_whole { none } else { some(text) }
 
   tab.reload()
   expect warnings(tab) == []
   for at, record in records(tab).0 {
-    expect (record == "Best $150") == (entries.get(at)?.is_readable() else false)
+    is_kept = entries.get(at)?.is_readable() else false
+    no_best = if at == 7 { "New every time" } else { "Not sailed yet" }
+    expect record == if is_kept { "Best $150" } else { no_best }
   }
 }
 

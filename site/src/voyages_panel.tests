@@ -66,13 +66,6 @@ test "today's cargo is the same in another browser, and a surprise isn't the sam
   expect mine.texts(css(".queue li")) != first
 }
 
-test "a damaged logbook doesn't stop the game" {
-  tab = open_game()
-  tab.store(:local, "logbook", `{"best":{"maiden":{"total":0,"stars":9}}}`)
-  tab.reload()
-  expect voyage_name(tab) == "Maiden Voyage" and records(tab).0[0] == "Not sailed yet"
-}
-
 test "Space drops after the list has been used, by the mouse or by the keys" {
   tab = open_game()
   tab.click("Voyages")
