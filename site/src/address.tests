@@ -1,5 +1,9 @@
 import test_tabs { BrowserTab, css, open_tab, role, wait }
-import ./player { aboard, choose, copied_link, costly_stow, drop_at, expect_fresh, expect_reload_changes_nothing, fees, finish, game_shown, load_anyhow, on_crane, open_game, question, records, total, voyage_name, warnings }
+import ./player {
+  aboard, choose, copied_link, costly_stow, drop_at, expect_fresh, expect_reload_changes_nothing,
+  fees, finish, game_shown, load_anyhow, on_crane, open_game, question, records, total, voyage_name,
+  warnings,
+}
 
 with test_tabs
 
@@ -126,6 +130,23 @@ test "a reload keeps a link's voyage, and then its game and its fees" {
   expect aboard(tab) == 1 and fees(tab) == "$25" and tab.count(role(:dialog)) == 0
 }
 
+test "a surprise that's started over has the same cargo, and keeps its link" {
+  tab = open_game("/?voyage=surprise-12345")
+  start = game_shown(tab)
+  drop_at(tab, [0])
+  tab.press("r")
+  expect tab.texts(css("dialog p"))
+    == ["Your stow of Surprise Cargo will be lost, and you'll start it again."]
+
+  tab.click("Give up")
+  for _ in 0..2 {
+    expect_fresh(tab, "Surprise Cargo", "$300")
+    expect game_shown(tab) == start and on_crane(tab) == "2 cells for port 4"
+    expect tab.address() == "/?voyage=surprise-12345"
+    tab.reload()
+  }
+}
+
 test "a link to another voyage asks first, and a game that's kept isn't asked about again" {
   tab = open_game(each("/", "/?voyage=surprise-1"))
   drop_at(tab, [0, 1, 3])
@@ -168,6 +189,17 @@ test "a link starts its voyage if the saved game can't be read" {
   tab.visit("/?voyage=gale")
   expect voyage_name(tab) == "Gale Warning" and tab.count(question) == 0
   expect warnings(tab) == ["Your game couldn't be restored, because what was saved can't be read."]
+}
+
+test "a bad link, a bad game and a bad logbook are each warned of, in that order" {
+  tab = open_game()
+  for key in ["game", "logbook"] { tab.store(:local, key, "nonsense") }
+  tab.visit("/?voyage=atlantis")
+  expect warnings(tab) == [
+    no_such_voyage,
+    "Your game couldn't be restored, because what was saved can't be read.",
+    "None of your logbook could be read, so it starts afresh.",
+  ]
 }
 
 test "a link that's opened in a second tab leaves the first tab's game alone" {

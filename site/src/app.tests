@@ -1,5 +1,7 @@
 import test_tabs { becomes_true, css, open_tab, role, wait }
-import ./player { aboard, aim_at, cell_of, choose, costly_stow, drop_at, on_crane, open_game, position, screens }
+import ./player {
+  aboard, aim_at, cell_of, choose, costly_stow, drop_at, on_crane, open_game, position, screens,
+}
 
 with test_tabs
 

@@ -1,7 +1,7 @@
 import test_tabs { BrowserTab, css, role, wait }
 import ./player {
-  aboard, choose, copied_link, costly_stow, drop_at, fees, finish, open_game, par_stow, resume,
-  status, total,
+  aboard, choose, copied_link, costly_stow, drop_at, expect_fresh, fees, finish, on_crane,
+  open_game, par_stow, resume, status, total,
 }
 
 with test_tabs
@@ -102,6 +102,38 @@ test "a bill is rated against its own voyage's par" {
 
   tab.click("Copy result")
   expect tab.copied()?.lines()[1] == "★★★ $100 in fees, par $100"
+}
+
+test "a bill under par beats the bosun, and the last route's leads to the list" {
+  set_time_limit(120s)
+  tab = open_game("/?voyage=gale")
+  finish(tab, [3, 2, 10, 11, 0, 11, 7, 7, 9, 4, 0, 10, 10, 6, 2, 11, 2, 9, 5, 9, 2, 0, 0, 0])
+  expect tab.texts(css("tbody tr")) == [
+    "Lifts at Redcliff 0 $0",
+    "Lifts at Goldsand 1 $100",
+    "Lifts at Greenholm 0 $0",
+    "Lifts at Bluehaven 0 $0",
+    "Lifts at Port Violet 0 $0",
+  ]
+  expect total(tab) == "$100" and tab.name_of(css("dialog .stars")) == "3 of 3 stars"
+  expect tab.is_visible("You beat the bosun by $200!") and tab.is_focused("Choose a voyage")
+
+  tab.click("Choose a voyage")
+  expect tab.texts(css(".ticket strong"))[5] == "Gale Warning"
+  expect tab.texts(css(".record"))[5] == "Best $100"
+}
+
+test "a day's bill has no next route, and trying again starts that day's cargo, not today's" {
+  set_time_limit(120s)
+  tab = open_game("/?voyage=2026-12-25")
+  finish(tab, [0, 0, 3, 4, 5, 0, 3, 4, 5, 1, 5, 3, 7, 8, 8, 3, 3, 1])
+  expect total(tab) == "$100"
+  expect tab.texts(css(".choices button"))
+    == ["Choose a voyage", "Try again", "Bosun's stow", "Copy result"]
+
+  tab.click("Try again")
+  expect_fresh(tab, "Cargo of 2026-12-25", "$100")
+  expect on_crane(tab) == "3 cells for port 1" and tab.count(css(".queue li")) == 17
 }
 
 test "Space that's held on See the bill leaves the bill open" {

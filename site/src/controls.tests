@@ -1,5 +1,7 @@
 import test_tabs { BrowserTab, css, role, wait }
-import ./player { aboard, choose, costly_stow, drop_at, fees, finish, game_shown, open_game, question, voyage_name }
+import ./player {
+  aboard, choose, costly_stow, drop_at, fees, finish, game_shown, open_game, question, voyage_name,
+}
 import ./toolbar { commands }
 
 with test_tabs

@@ -1,7 +1,10 @@
 import random
 import test_tabs { BrowserTab, css, role, wait }
 import ./charters { Route }
-import ./player { aboard, aim_at, choose, costly_stow, drop_at, fees, fees_by_port, give_up, on_crane, open_game, position, resume, screens, status }
+import ./player {
+  aboard, aim_at, choose, costly_stow, drop_at, fees, fees_by_port, give_up, on_crane, open_game,
+  position, resume, screens, status,
+}
 
 with test_tabs
 

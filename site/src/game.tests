@@ -1,7 +1,11 @@
 import random
 import test_tabs { BrowserTab, css, role, wait }
 import ./charters { Route }
-import ./player { aboard, aim_at, amount, cell_of, choose, costly_stow, drop_at, expect_fresh, expect_reload_changes_nothing, fees, finish, game_shown, load_anyhow, on_crane, open_game, records, total, voyage_name, warnings }
+import ./player {
+  aboard, aim_at, amount, cell_of, choose, costly_stow, drop_at, expect_fresh,
+  expect_reload_changes_nothing, fees, finish, game_shown, load_anyhow, on_crane, open_game,
+  records, total, voyage_name, warnings,
+}
 
 with test_tabs
 
@@ -21,6 +25,19 @@ test "a reload keeps the hold, the queue and the fees, and the game can be finis
   tab.click("Set sail")
   tab.click("Skip to the bill")
   expect total(tab) == "$350"
+}
+
+test "a game is read and written in the words that it always was" {
+  booking = each(`{"route":"maiden"}`, `{"daily":"2026-12-25"}`, `{"surprise":12345}`)
+  opening = `{"stet_version":2,"booking":` + booking + `,"moves":[{"drop":0},"undo"`
+  tab = open_game()
+  tab.store(:local, "game", opening + `],"stamp":"x"}`)
+  tab.reload()
+  expect aboard(tab) == 0 and fees(tab) == "$50"
+
+  drop_at(tab, [1])
+  tab.press("b")
+  expect tab.stored(:local, "game")?.starts_with(opening + `,{"drop":1},{"ask":[`) == true
 }
 
 test "a bad drop that's falling at a reload is charged" {

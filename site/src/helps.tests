@@ -1,5 +1,9 @@
 import test_tabs { BrowserTab, css, wait }
-import ./player { aboard, aim_at, amount, choose, costly_stow, drop_at, expect_reload_changes_nothing, fees, finish, game_shown, number, on_crane, open_game, position, question, records, screens, status, total, voyage_name, warnings }
+import ./player {
+  aboard, aim_at, amount, choose, costly_stow, drop_at, expect_reload_changes_nothing, fees, finish,
+  game_shown, number, on_crane, open_game, position, question, records, screens, status, total,
+  voyage_name, warnings,
+}
 
 with test_tabs
 

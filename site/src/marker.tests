@@ -3,7 +3,9 @@
 import test_tabs { css, wait }
 import ./charters { Route }
 import ./layout { hanging_spot }
-import ./player { aim_at, cell_of, drop_at, fees, give_up, number, on_crane, open_game, position, resume }
+import ./player {
+  aim_at, cell_of, drop_at, fees, give_up, number, on_crane, open_game, position, resume,
+}
 
 with test_tabs
 

@@ -1,5 +1,7 @@
 import test_tabs { BrowserTab, becomes_true, css, wait }
-import ./player { aboard, cell_of, costly_stow, drop_at, fees, fees_by_port, give_up, open_game, status }
+import ./player {
+  aboard, cell_of, costly_stow, drop_at, fees, fees_by_port, give_up, open_game, status,
+}
 
 with test_tabs
 
@@ -61,6 +63,34 @@ test "Faster plays it in under a third of the time" {
   expect tab.is_visible("Pause")
   wait(2s)
   expect status(tab) == "The hold is empty, and the bill is $300."
+}
+
+// This stow of the first route leaves both 2s ashore, and a 1.
+const stranding_stow = [3, 1, 1, 3, 5, 1, 0]
+
+test "a port whose cargo is all ashore is told as having nothing to deliver" {
+  tab = open_game()
+  drop_at(tab, stranding_stow)
+  expect status(tab) == "That leaves 1 container ashore with no place: $400. She's ready to sail."
+  tab.click("Set sail")
+  expect becomes_true(30s, () => status(tab) == "Goldsand: nothing to deliver.")
+  expect becomes_true(60s, () => status(tab) == "The hold is empty, and the bill is $1,300.")
+}
+
+test "Faster stays on for the next voyage, until a reload" {
+  tab = open_game()
+  drop_at(tab, stranding_stow)
+  tab.click("Set sail")
+  tab.click("Faster")
+  expect becomes_true(20s, () => tab.is_visible("Try again"))
+  tab.click("Try again")
+  drop_at(tab, stranding_stow)
+  tab.click("Set sail")
+  expect tab.attribute("Faster", "aria-pressed") == "true"
+
+  tab.reload()
+  tab.click("Set sail")
+  expect tab.attribute("Faster", "aria-pressed") == "false"
 }
 
 test "skipping, even while paused, charges the same fees" {

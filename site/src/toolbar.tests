@@ -1,5 +1,7 @@
-import test_tabs { css, open_tab, role, wait }
-import ./player { aboard, costly_stow, drop_at, fees, give_up, on_crane, open_game, position }
+import test_tabs { css, open_blank_tab, open_tab, role, wait }
+import ./player {
+  aboard, costly_stow, drop_at, fees, give_up, on_crane, open_game, position, records, warnings,
+}
 
 with test_tabs
 
@@ -52,6 +54,40 @@ test "the slow crane takes twice as long, and is remembered" {
   // At full speed, the trolley is here after 0.7 seconds.
   wait(1400ms)
   expect position(tab, css(".trolley")).0.is_near(240.0, 5.0)
+}
+
+test "the slow crane doesn't slow a fall" {
+  tab = open_game()
+  tab.click("How to play")
+  tab.click("Run the crane at half speed")
+  expect tab.is_checked("Run the crane at half speed")
+  tab.click("Close")
+  tab.press("space")
+  wait(300ms)
+  expect aboard(tab) == 0
+  wait(500ms)
+  expect aboard(tab) == 1
+}
+
+test "settings that can't be read are the usual ones, and cost no record" {
+  tab = open_blank_tab()
+  tab.store(:local, "settings", "nonsense")
+  tab.store(:local, "logbook", `{"best":{"maiden":{"total":300,"stars":2}}}`)
+  tab.visit("/")
+  expect warnings(tab) == [] and tab.attribute("Mute", "aria-pressed") == "false"
+
+  // Building Bridges has opened. Its trolley starts at 240, and at half speed would be near 278.
+  wait(700ms)
+  expect position(tab, css(".trolley")).0.is_near(315.0, 5.0)
+  expect records(tab).0[0] == "Best $300"
+}
+
+test "the settings are read and written in the words that they always were" {
+  tab = open_blank_tab()
+  tab.store(:local, "settings", `{"has_slow_crane":true,"is_muted":false}`)
+  tab.visit("/")
+  tab.press("m")
+  expect tab.stored(:local, "settings") == `{"has_slow_crane":true,"is_muted":true}`
 }
 
 test "muting is remembered" {

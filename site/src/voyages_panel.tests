@@ -1,7 +1,7 @@
 import test_tabs { css, open_tab, wait }
 import ./player {
-  aboard, aim_at, choose, clean_stow, costly_stow, drop_at, fees, finish, give_up, load_anyhow,
-  open_game, par_stow, position, records, voyage_name,
+  aboard, aim_at, choose, clean_stow, costly_stow, drop_at, expect_fresh, fees, finish, give_up,
+  load_anyhow, open_game, par_stow, position, records, voyage_name,
 }
 
 with test_tabs
@@ -31,6 +31,15 @@ test "the bill leads on to the next route, and so does coming back later" {
   expect voyage_name(tab) == "Building Bridges" and tab.count(css(".queue li")) == 11
   tab.reload()
   expect voyage_name(tab) == "Building Bridges"
+}
+
+test "once every route has a best, the page opens on the first" {
+  tab = open_game()
+  bests = Route.all.map(route => `"` + route.name + `":{"total":400,"stars":1}`)
+  tab.store(:local, "logbook", `{"best":{` + bests.join(",") + "}}")
+  tab.reload()
+  expect_fresh(tab, "Maiden Voyage", "$0")
+  expect records(tab).0[..6].all(record => record == "Best $400")
 }
 
 test "choosing a voyage while a container is falling starts it with an empty hold" {
