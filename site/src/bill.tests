@@ -1,4 +1,3 @@
-import ./crane { Pose, middle_of }
 import ./sketches { queue_of }
 
 test "the bill adds up lifts, bad drops and cargo left ashore" {
@@ -6,9 +5,7 @@ test "the bill adds up lifts, bad drops and cargo left ashore" {
   var loading = Loading(4, 3, cargo)
 
   // The first three make a tower, and the fourth is dropped on it before it goes on the floor.
-  for (column, length) in [(0, 1), (0, 1), (0, 1), (0, 2), (1, 2)] {
-    _ = loading.release(Pose { trolley: middle_of(column, length), swing: 0, velocity: 0 })
-  }
+  for column in [0, 0, 0, 0, 1] { _ = loading.release_at(column) }
 
   expect bill_for(loading) == Bill { lifts: 3, bad_drops: 1, left_ashore: 1 }
   expect bill_for(loading).total() == 750

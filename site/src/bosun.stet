@@ -2,7 +2,6 @@
 // container, and the game's own rules then load and price that plan.
 import ./bill { ashore_fee, lift_fee }
 import ./cargo { Container }
-import ./crane { Pose, middle_of }
 import ./hold { Column, Hold }
 import ./loading { Loading }
 
@@ -21,8 +20,7 @@ data Plan { stacks: List<Stack>, columns: List<Column> = [], cost: Int = 0 }
 // Finishes this loading as the bosun would.
 pub fn stow(take loading: Loading) -> Loading {
   for column in plan_for(loading) {
-    trolley = middle_of(column, loading.waiting[0].length)
-    _ = loading.release(Pose { trolley, swing: 0, velocity: 0 })
+    _ = loading.release_at(column) else panic("his plan keeps to the hold")
   }
 
   loading

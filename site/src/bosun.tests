@@ -2,7 +2,7 @@ import random
 import ./bill { bill_for }
 import ./cargo { Length, Port }
 import ./charters { Booking }
-import ./forecast { released }
+import ./plan { stowed_at }
 import ./sketches { queue_of }
 
 test "the bosun keeps room for a late port's cargo that's still to come" {
@@ -29,12 +29,7 @@ test "a plan loads without a bad drop, and costs what the search said" (boxes: [
 
 // The loading after each firm drop that there is for the next container.
 fn firm_drops(loading: Loading) -> List<Loading> {
-  next = loading.waiting[0]
-  List
-    .filled_by(loading.hold.last_start(next) + 1, column => {
-      released(loading, Pose { trolley: middle_of(column, next.length), swing: 0, velocity: 0 })
-    })
-    .filter(after => after.bad_drops == loading.bad_drops)
+  List.filled_by(loading.hold.columns, column => stowed_at(loading, column)).filter_map(it => it)
 }
 
 // Stows containers at random until no more than `left` are to load.

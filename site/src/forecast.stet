@@ -1,8 +1,8 @@
 // What a drop would add to the bill, before it's made.
 import ./bill { bill_for }
-import ./crane { Pose, middle_of }
+import ./crane { Pose }
 import ./hold { Stowed }
-import ./loading { Landing, Loading }
+import ./loading { Landing, Loading, released }
 import ./reckoning { a_drop_adds_its_own_lifts, ports_blocked }
 
 // `stranded` counts the containers next in the queue that the drop would leave with no place.
@@ -10,19 +10,13 @@ pub data Forecast { cost: Int, stranded: Int }
 
 // This makes the drop on a copy, so that it can't disagree with the bill.
 pub fn forecast(loading: Loading, box: Stowed) -> Forecast {
-  trolley = middle_of(box.column, box.container.length)
-  trial = released(loading, Pose { trolley, swing: 0, velocity: 0 })
+  var trial = copy loading
+  _ = trial.release_at(box.column)
   (before, after) = (bill_for(loading), bill_for(trial))
   Forecast {
     cost: after.total() - before.total(),
     stranded: after.left_ashore - before.left_ashore,
   }
-}
-
-pub fn released(loading: Loading, pose: Pose) -> Loading {
-  var trial = copy loading
-  _ = trial.release(pose)
-  trial
 }
 
 // The forecast drops from a still crane, but it's right for every pose that lands in that place.

@@ -63,7 +63,8 @@ pub fn Loading.preview(self, pose: Pose) -> Landing? {
   Landing { box: lowered(@hold.stowed, container, column), fit: @hold.fit(container, column) }
 }
 
-// A pose that lands the next container at this column, if there is one.
+// A pose that lands the next container at this column, if there is one. Code that has a column
+// calls `preview_at` or `release_at`, which both go by this.
 pub fn Loading.pose_over(self, column: Column) -> Pose? {
   claim never panics
   claim if result is some(pose) { @preview(pose)?.box.column == some(column) }
@@ -73,6 +74,9 @@ pub fn Loading.pose_over(self, column: Column) -> Pose? {
   if column > @hold.last_start(next) { return none }
   Pose { trolley: middle_of(column, next.length), swing: 0, velocity: 0 }
 }
+
+// What a drop at this column would do. It's none if no pose lands the next container there.
+pub fn Loading.preview_at(self, column: Column) -> Landing? { @preview(try @pose_over(column)) }
 
 // Loading can always go on: some pose of the crane gives the next container a firm place.
 pub proof fn a_firm_drop_is_possible(loading: Loading) {
@@ -125,6 +129,20 @@ pub fn Loading.release(edit self, pose: Pose) -> Landing? {
   @left_ashore.extend(@waiting[..skipped])
   @waiting.remove_range(0, skipped)
   landing
+}
+
+// Makes the drop that `preview_at` tells of.
+pub fn Loading.release_at(edit self, column: Column) -> Landing? {
+  claim result == (old self).preview_at(column)
+
+  @release(try @pose_over(column))
+}
+
+// The loading after a release from this pose, which is how a claim speaks of one.
+pub fn released(loading: Loading, pose: Pose) -> Loading {
+  var trial = copy loading
+  _ = trial.release(pose)
+  trial
 }
 
 // Whether every container is in the same place in both.

@@ -1,7 +1,7 @@
 // Where a plan for the rest of the loading leads. It's tried by the game's own rules, so nothing
 // rests on the search that proposed it.
 import ./bill { bill_for }
-import ./forecast { released, the_price_of_a_drop }
+import ./forecast { the_price_of_a_drop }
 import ./hold { Column }
 import ./loading { Loading }
 
@@ -27,9 +27,8 @@ pub spec fn end_of(loading: Loading, plan: [Column]) -> Loading? {
 
 // The loading after a drop at this column. It's none unless that's firm.
 pub fn stowed_at(loading: Loading, column: Column) -> Loading? {
-  pose = try loading.pose_over(column)
-  if loading.preview(pose)?.fit != some(:firm) { return none }
-  released(loading, pose)
+  var after = copy loading
+  if after.release_at(column)?.fit == some(:firm) { after } else { none }
 }
 
 // A plan makes no bad drop, and the bill never falls on the way to its end.

@@ -75,15 +75,15 @@ pub fn Play.after(take self, move: Move) -> Play? {
 }
 
 fn Play.after_drop(take self, column: Column) -> Play? {
-  pose = try @loading.pose_over(column)
+  landing = try @loading.preview_at(column)
   var next = self
-  if next.loading.preview(pose)?.fit == some(:firm) {
+  if landing.fit == :firm {
     next.earlier.push(copy next.loading)
     next.is_marked = false
     next.plan = if next.plan.first() == column { copy next.plan[1..] } else { [] }
   }
 
-  _ = next.loading.release(pose)
+  _ = next.loading.release_at(column)
   next
 }
 

@@ -55,9 +55,7 @@ test "after any drops and undos, she's as if just the drops that stand had been 
     }
 
     var afresh = copy start
-    for column in standing {
-      _ = afresh.release(afresh.pose_over(column) else panic("it was made"))
-    }
+    for column in standing { _ = afresh.release_at(column) else panic("it was made") }
 
     expect play.loading.hold == afresh.hold and play.loading.waiting == afresh.waiting
     expect play.loading.left_ashore == afresh.left_ashore

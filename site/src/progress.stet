@@ -3,9 +3,8 @@
 import json { Json }
 import ./charters { Booking }
 import ./crane { Pose }
-import ./forecast { released }
 import ./hold { Column }
-import ./loading { Landing, Loading }
+import ./loading { Landing, Loading, released }
 import ./play { Move, Play }
 
 // `moves` has every move, including bad drops, undone ones and one that's still falling.

@@ -10,8 +10,7 @@ pub const opening = "Tap or press Space to drop. Low numbers leave first, so kee
 pub fn on_move(move: Move, before: Play, after: Play) -> Text {
   match move {
     :drop(column) => {
-      pose = before.loading.pose_over(column) else panic("the drop was made")
-      landing = before.loading.preview(pose) else panic("a container was let go")
+      landing = before.loading.preview_at(column) else panic("the drop was made")
       on_drop(landing, before.loading, after.loading)
     }
     :ask(_) => {
