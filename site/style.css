@@ -1,8 +1,10 @@
 @import "stet/look";
+@import "./layouts.css";
 
 @palette { color: #ffc93c; gray: cool }
 
-/* Each file of views has its own sheet. This one has what they share. */
+/* Each file of views has its own sheet. This one has what they share, and layouts.css has where they
+   go in each size of window. */
 :root {
   --ink: #14213a;
   --quiet: #a9b8d0;
@@ -12,7 +14,6 @@
   --cable: #14213a;
   --hull: #1d3557;
   --window: #7fc4e0;
-  --least-picture: 160px;
   --radius: 10px;
   --font-sans: ui-rounded, "Avenir Next", "Segoe UI", system-ui, sans-serif;
   --font-heading: var(--font-sans);
@@ -57,36 +58,5 @@
   --muted: #2b3f66;
   --border: #33476e;
   --muted-foreground: #a9b8d0;
-  display: grid;
-  grid-template: auto minmax(var(--least-picture), 1fr) minmax(0, auto) / minmax(0, 1fr);
-  height: 100dvh;
   background: var(--ink);
-}
-
-/* However the top bar wraps, it leaves room for the picture. */
-.game > header { max-height: calc(100dvh - var(--least-picture)); overflow-y: auto; }
-
-/* The bosun's figure is laid over the picture. */
-.picture { position: relative; }
-
-/* Toasts go in the sky, since their usual corner is over the main button. A short window has too
-   little sky, so there they go over or under the picture. */
-.toasts { --toasts-inset: 4.5rem 1rem auto auto; }
-@media (max-width: 720px) {
-  .toasts { --toasts-inset: 6.25rem 1rem auto auto; }
-}
-
-@media (max-height: 480px) and (min-width: 480px) {
-  .game { grid-template: auto minmax(0, 1fr) / minmax(0, 1fr) auto; }
-  .game > header { grid-column: span 2; }
-  .toasts { --toasts-inset: 0 auto auto 4px; max-width: calc(100vw - 214px); }
-}
-
-/* With no room for the dock under the picture or beside it, the page scrolls, but the picture never
-   leaves the window. The dock slides under it. */
-@media (max-height: 480px) and (width < 480px) {
-  html { scroll-padding-top: var(--least-picture); scrollbar-width: thin; }
-  .game { display: flex; flex-direction: column; height: auto; min-height: 100dvh; }
-  .picture { position: sticky; top: 0; z-index: 1; flex: 1; min-height: var(--least-picture); }
-  .toasts { --toasts-inset: auto 4px min(4.5rem, 100dvh - 256px) auto; }
 }

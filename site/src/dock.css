@@ -1,5 +1,8 @@
+/* This is the dock in a wide window. layouts.css has what changes in the others. */
 footer { display: flex; align-items: center; gap: 10px 24px; padding: 12px 20px; min-height: 96px; }
 .news {
+  --cell: 24px;
+  --queue-row-height: 42px;
   display: grid;
   grid-template-rows: max-content max-content;
   grid-auto-rows: minmax(34px, auto);
@@ -12,14 +15,23 @@ footer { display: flex; align-items: center; gap: 10px 24px; padding: 12px 20px;
 }
 [role="status"] { margin: 0; font-size: 1.02rem; font-weight: 600; line-height: 1.3; }
 
-.queue, .ashore { --cell: 24px; display: flex; align-items: start; gap: 8px; min-width: 0; }
+.queue, .ashore { display: flex; align-items: start; gap: 8px; min-width: 0; }
 :is(.queue, .ashore) span { font-size: 0.8rem; line-height: 34px; color: var(--quiet); white-space: nowrap; }
 
 #queue-title:has(small) { line-height: 16px; }
 #queue-title small { display: block; color: white; font-size: inherit; }
 
 /* The queue scrolls when it's long, so that the picture keeps its size. */
-ol { display: flex; gap: 4px; height: 42px; margin: 0 0 -8px; padding: 4px; overflow: auto; list-style: none; scrollbar-width: thin; }
+ol {
+  display: flex;
+  gap: 4px;
+  height: var(--queue-row-height);
+  margin: 0 0 -8px;
+  padding: 4px;
+  overflow: auto;
+  list-style: none;
+  scrollbar-width: thin;
+}
 li {
   flex: none;
   height: 26px;
@@ -68,45 +80,3 @@ li {
 .main { flex: 1; min-width: 210px; height: 100%; font-size: 1.2rem; font-weight: 800; touch-action: manipulation; }
 kbd { border: 1px solid; background: none; color: inherit; font-size: 0.7rem; opacity: 0.75; }
 @media (hover: none) { kbd { display: none; } }
-
-@media (max-width: 900px) {
-  footer { column-gap: 12px; min-height: 106px; }
-  .main { min-width: 150px; padding-inline: 6px; }
-}
-@media (max-width: 640px) {
-  .buttons { align-self: stretch; margin: 0; }
-  footer { flex-direction: column; align-items: stretch; padding: 10px 12px 14px; }
-  .news { overflow-y: auto; }
-  [role="status"] { min-height: 2.6em; font-size: 0.92rem; }
-  .queue, .ashore { --cell: 19px; }
-  #queue-title small { width: 3.6em; white-space: normal; }
-  .playback { height: 64px; }
-  ol { flex-wrap: wrap; align-content: start; height: 64px; margin: 0; }
-}
-
-/* On a phone that's on its side, this is a column beside the picture. */
-@media (max-height: 480px) and (min-width: 480px) {
-  footer { flex-direction: column; align-items: stretch; width: 210px; min-height: 0; padding: 8px 12px 12px; }
-  /* If there isn't room for both lists, each keeps a row, and scrolls. */
-  .news { grid-template-rows: max-content minmax(50px, 1fr); grid-auto-rows: minmax(50px, auto); overflow-y: auto; }
-  [role="status"] { min-height: 3.9em; font-size: 0.85rem; }
-  .queue, .ashore { --cell: 17px; display: grid; grid-template-rows: auto minmax(0, 1fr); gap: 0; }
-  :is(.queue, .ashore) span { line-height: 1.5; }
-  ol { flex-wrap: wrap; align-content: start; height: 100%; margin: 0; }
-  #queue-title small { display: inline; white-space: nowrap; }
-  .playback { flex-wrap: wrap; }
-  .buttons { align-self: stretch; gap: 5px; margin: 0; }
-  .main { min-width: 0; padding-inline: 0; font-size: 1rem; }
-  .main:not(:only-child) kbd { display: none; }
-}
-@media (max-height: 340px) {
-  footer { gap: 6px; padding-block: 2px 8px; }
-  [role="status"] { font-size: 0.75rem; }
-  .buttons { height: 44px; }
-}
-/* One row of the queue fits between the picture and the buttons. */
-@media (max-height: 340px) and (width < 480px) {
-  footer { gap: 2px; padding-bottom: 6px; }
-  .queue ol, .playback { flex-wrap: nowrap; height: 42px; }
-  #queue-title small { width: auto; white-space: nowrap; }
-}

@@ -10,7 +10,7 @@ import ./playback
 import ./remarks
 
 pub view Dock() {
-  <footer>
+  <footer class="dock">
     <div id="news" class="news">
       <p role="status">{news()}</p>
       if playback.has_sailed {

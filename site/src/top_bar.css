@@ -48,23 +48,16 @@ dd { margin: 0; font-size: 1.2rem; font-weight: 800; line-height: 1.2; font-vari
   li { grid-template-columns: auto; justify-items: center; gap: 1px; padding: 4px 3px 1px; font-size: 0.72rem; text-align: center; }
   li b { grid-row: auto; width: 32px; height: 22px; font-size: 0.9rem; }
 }
+
+/* The title and the toolbar fill one row, and the ports and the fees go on a second. The toasts in
+   layouts.css move down at the same width. */
 @media (max-width: 720px) {
-  header { flex-wrap: wrap; justify-content: space-between; gap: 2px 0; padding: 6px 12px; }
-  hgroup { width: calc(100% - 150px); }
+  header { --toolbar-width: 150px; flex-wrap: wrap; justify-content: space-between; gap: 2px 0; padding: 6px 12px; }
+  hgroup { width: calc(100% - var(--toolbar-width)); }
   h1 { font-size: 1rem; }
   ol { order: 1; flex: none; gap: 0; margin-inline-start: -3px; }
   dl { order: 2; gap: 10px; }
   dt { font-size: 0.68rem; }
   dd { font-size: 0.95rem; }
   li b { width: 28px; }
-}
-@media (max-height: 480px) {
-  header { padding-block: 3px; }
-}
-/* The toolbar is wider on a touch screen, and would take a row of its own. */
-@media (max-height: 480px) and (480px <= width <= 720px) {
-  hgroup { width: calc(100% - 200px); }
-}
-@media (max-height: 480px) and (width < 480px) {
-  header { padding-inline: 6px; }
 }

@@ -14,7 +14,7 @@ fn lifts_at(port: Port) -> Int {
 pub view TopBar() {
   live fees = Bill { ..game.bill, lifts: Port.all.sum(port => lifts_at(port)) }.total()
 
-  <header>
+  <header class="top-bar">
     <hgroup><h1>"First Port on Top"</h1><p>{game.charter.title}</p></hgroup>
     <ol aria-label="Ports of call">
       for port in Port.all { <Stop port={port}/> }
