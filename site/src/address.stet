@@ -1,12 +1,12 @@
 // The page's own address: the link that's made from it, and the link that it was opened by.
 import browser
 import router
-import widgets/toasts
 import ./charters { Booking }
 import ./controls
 import ./game
 import ./links { booking_named, link_to }
 import ./panels
+import ./warning { warn }
 
 pub fn link_for(booking: Booking) -> Text {
   link_to(booking, window.location.origin + window.location.pathname)
@@ -16,7 +16,7 @@ pub fn link_for(booking: Booking) -> Text {
 pub fn follow_link() {
   name = router.query(links.parameter) else return
   booking = booking_named(name) else {
-    toasts.show("That link doesn't name a voyage.", kind: :warning, duration: 0s)
+    warn("That link doesn't name a voyage.")
     return forget_link()
   }
 

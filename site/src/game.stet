@@ -10,15 +10,17 @@ import ./play { Move, Play }
 import ./playback
 import ./rating { stars_for }
 import ./remarks
-import ./saved
+import ./saved_game
+import ./saved_logbook
 import ./script { script_for }
+import ./settings
 import ./sound
 import ./voyage { calls_of }
 
 // What the crane is doing. `since` is a time on its own clock.
 pub type Hook = holding | dropping(fall: Fall, since: F64) | retrieving(fall: Fall, since: F64)
 
-pub var charter = (saved.logbook.first_unsailed() else Route.maiden).charter()
+pub var charter = (saved_logbook.current.first_unsailed() else Route.maiden).charter()
 var play = Play(@charter.start_loading())
 pub live loading = @play.loading
 
@@ -61,7 +63,7 @@ pub live can_undo = @takes_help and @play.can_undo()
 pub live advice = @play.advice()
 
 pub fn resume_saved_game() {
-  (progress, last) = saved.take_up_game() else return
+  (progress, last) = saved_game.take_up() else return
   @charter = progress.booking.charter()
   @moves = progress.moves
   @play = last.before
@@ -71,7 +73,7 @@ pub fn resume_saved_game() {
 // After this, the game is no longer under way, and a reload doesn't bring it back.
 pub fn end() {
   @moves = []
-  saved.forget_game()
+  saved_game.forget()
 }
 
 pub fn start(take chosen: Charter) {
@@ -119,7 +121,7 @@ fn take_help(move: Move) {
 
 fn save(take move: Move) {
   @moves.push(move)
-  saved.keep_game(@charter.booking, @moves)
+  saved_game.keep(@charter.booking, @moves)
 }
 
 pub fn set_sail() {
@@ -144,7 +146,7 @@ task run_clock {
 
 fn run_crane(elapsed: F64) {
   // A slow crane gives more time to aim, but there's no reason to wait longer for a fall.
-  is_slow = saved.settings.has_slow_crane and @hook == :holding
+  is_slow = settings.has_slow_crane and @hook == :holding
   @seconds += if is_slow { elapsed / 2.0 } else { elapsed }
   match @hook {
     :dropping(fall, since) if @seconds - since >= fall.seconds() => land(fall)
@@ -176,5 +178,5 @@ fn settle(move: Move) {
 // The bill is settled by the last drop, so it's kept even if the voyage is never watched.
 fn keep_record() {
   key = @charter.record_key else return
-  saved.record(key, Best { total: @bill.total(), stars: stars_for(@bill.total(), @par) })
+  saved_logbook.record(key, Best { total: @bill.total(), stars: stars_for(@bill.total(), @par) })
 }

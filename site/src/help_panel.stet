@@ -8,7 +8,7 @@ import ./hold { Stowed, lowered }
 import ./layout { spot_of }
 import ./panels { PanelDialog, PanelTitle }
 import ./rating { near_par }
-import ./saved
+import ./settings
 import ./toolbar { commands }
 
 pub view HelpPanel() {
@@ -63,8 +63,8 @@ pub view HelpPanel() {
         <input
           type="checkbox"
           role="switch"
-          checked={saved.settings.has_slow_crane}
-          on.change={saved.set_slow_crane(checked)}
+          checked={settings.has_slow_crane}
+          on.change={settings.set_slow_crane(checked)}
         />
         "Run the crane at half speed"
       </label>

@@ -1,6 +1,6 @@
 // The game's sounds, which are all made of a few plain tones.
 import browser
-import ./saved
+import ./settings
 
 pub type Cue = release | clean_stow | costly_stow | bad_drop | horn | charge | delivery
 
@@ -29,7 +29,7 @@ fn tones_of(cue: Cue) -> List<Tone> {
 var audio: AudioContext? = none
 
 pub fn play(cue: Cue) {
-  if saved.settings.is_muted or not window.supports("AudioContext") { return }
+  if settings.is_muted or not window.supports("AudioContext") { return }
   if @audio is none { @audio = AudioContext() }
   context = @audio else return
   for tone in tones_of(cue) { sound_tone(context, tone) }

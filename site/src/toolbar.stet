@@ -4,7 +4,7 @@ import widgets/shortcuts { Command }
 import ./controls
 import ./game
 import ./panels
-import ./saved
+import ./settings
 
 pub type Order = voyages | start_over | mute | help
 
@@ -19,7 +19,7 @@ pub fn carry_out(order: Order) {
   match order {
     :voyages => panels.open(:voyages)
     :start_over => controls.begin(game.charter)
-    :mute => saved.set_muted(not saved.settings.is_muted)
+    :mute => settings.set_muted(not settings.is_muted)
     :help => panels.open(:help)
   }
 }
@@ -28,7 +28,7 @@ fn icon_for(order: Order) -> icons.Drawing {
   match order {
     :voyages => icons.map
     :start_over => icons.rotate_ccw
-    :mute => if saved.settings.is_muted { icons.volume_x } else { icons.volume_2 }
+    :mute => if settings.is_muted { icons.volume_x } else { icons.volume_2 }
     :help => icons.circle_question_mark
   }
 }
@@ -40,7 +40,7 @@ pub view Toolbar() {
       <button
         class={if command.id == :voyages { "labeled" } else { "ghost icon" }}
         aria-label={command.label}
-        aria-pressed={if command.id == :mute { saved.settings.is_muted }}
+        aria-pressed={if command.id == :mute { settings.is_muted }}
         data-tip={command.label}
         data-tip-keys={command.keys.upper_ascii()}
         on.click={carry_out(command.id)}

@@ -6,7 +6,7 @@ import ./charters { Charter, Route, daily, surprise, surprise_seeds }
 import ./controls
 import ./game
 import ./panels { PanelDialog, PanelTitle }
-import ./saved
+import ./saved_logbook
 import ./stars { StarRow }
 
 pub view VoyagesPanel() {
@@ -37,7 +37,7 @@ view Ticket(charter: Charter, name: Str) {
       <strong>{name}</strong>
       <small>"{charter.counts.sum()} containers"</small>
       <small class="record">
-        if saved.logbook.best_for(charter) is some(best) {
+        if saved_logbook.current.best_for(charter) is some(best) {
           <StarRow count={best.stars}/>"Best {dollars(best.total)}"
         } else if charter.record_key is none {
           "New every time"
