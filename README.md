@@ -140,7 +140,7 @@ It's all in site/src. The scripts in test/ play the built site in Chromium, for 
 | progress | A game as it's saved, and how it's played back from that |
 | links | How a link names a voyage |
 | layout, fall, script, carry, yard | Where things are drawn, and how they move |
-| game, playback, controls, panels, settings, saved_*, warning, address, history, sound | The state |
+| game, playback, controls, double_clicks, panels, settings, saved_*, warning, address, history, sound | The state |
 | stage, ship, gantry, containers, marker, advice, harbors, weather, *_scene | The picture |
 | app, top_bar, toolbar, dock, helps, stars, *_panel | The bars and the dialogs |
 

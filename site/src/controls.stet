@@ -33,21 +33,6 @@ pub fn take_step() {
   }
 }
 
-// Set sail turns into Pause, which the second half of a double click isn't meant to press.
-pub action take_step_by_click() {
-  skip if running
-
-  is_setting_sail = @next_step == :set_sail
-  take_step()
-  if is_setting_sail { await sleep(panels.double_click_time) }
-}
-
-// A click comes too late for a game of timing, so a pointer drops as it goes down. The second half
-// of a double click on a dialog or a toast falls on what was behind it, and isn't meant as a drop.
-pub fn drop_by_pointer(press: PointerEvent) {
-  if press.button == 0 and not panels.has_just_closed { game.drop() }
-}
-
 task present_the_bill {
   run while playback.is_over
 

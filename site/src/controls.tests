@@ -189,32 +189,3 @@ test "nothing asks once the bill has been shown, or about the bosun's stow" {
   if each(false, true) { tab.press("r") } else { choose(tab, "Maiden Voyage") }
   expect tab.count(css("dialog")) == 0 and tab.is_focused("Drop") and fees(tab) == "$0"
 }
-
-test "no pointer pauses for half a second after one has set sail, and then any does" {
-  set_time_limit(120s)
-  tab = game_at(:set_sail)
-  button = css("#main-button")
-  for is_finger in [false, true] {
-    for (gap, label) in [(0ms, "Pause"), (250ms, "Pause"), (450ms, "Pause"), (500ms, "Resume")] {
-      for pause in [gap, 1s] {
-        if is_finger { tab.tap(button) } else { tab.click(button) }
-        wait(pause)
-      }
-
-      expect tab.is_visible(label)
-
-      // She comes back ready to sail.
-      tab.reload()
-    }
-  }
-}
-
-test "a key pauses at once, and so does a click after a key has set sail" {
-  tab = game_at(:set_sail)
-  (first, second) = each(("click", "space"), ("click", "enter"), ("space", "click"))
-  for press in [first, second] {
-    if press == "click" { tab.click(css("#main-button")) } else { tab.press(press) }
-  }
-
-  expect tab.is_visible("Resume")
-}

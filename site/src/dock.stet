@@ -4,6 +4,7 @@ import icons { Icon }
 import ./bill { dollars }
 import ./cargo { Container }
 import ./controls
+import ./double_clicks
 import ./game
 import ./helps { HelpButtons }
 import ./playback
@@ -25,7 +26,7 @@ pub view Dock() {
       if controls.next_step == :drop {
         <DropButton/>
       } else {
-        <MainButton on.click={controls.take_step_by_click()}/>
+        <MainButton on.click={double_clicks.take_step_by_click()}/>
       }
     </div>
   </footer>
@@ -102,7 +103,7 @@ view OnQuay(container: Container) {
 // A pointer drops as it goes down, which leaves the clicks made without one, as by a screen reader.
 view DropButton() {
   <MainButton
-    on.pointerdown={controls.drop_by_pointer(event)}
+    on.pointerdown={double_clicks.drop_by_pointer(event)}
     on.click={if event.click_count == 0 { game.drop() }}
   />
 }

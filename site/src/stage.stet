@@ -1,7 +1,7 @@
 // The picture of the game, from the back to the front. The ship stays put, and the world slides by.
 import ./advice { BosunsMark }
 import ./cargo { Port }
-import ./controls
+import ./double_clicks
 import ./game
 import ./gantry { Gantry }
 import ./harbors { Coast, Quay }
@@ -45,7 +45,7 @@ pub view Stage() {
     viewBox={view_box()}
     role="img"
     aria-label="The ship"
-    on.pointerdown={controls.drop_by_pointer(event)}
+    on.pointerdown={double_clicks.drop_by_pointer(event)}
   >
     <Sky distance={@distance}/>
     <Shore/>

@@ -170,3 +170,36 @@ test "Space drops at once after a warning is dismissed, and so does a click afte
 
   expect not is_holding(tab)
 }
+
+test "no pointer pauses for half a second after one has set sail, and then any does" {
+  set_time_limit(120s)
+  tab = open_game()
+  drop_at(tab, costly_stow)
+  expect tab.is_focused("Set sail")
+  button = css("#main-button")
+  for is_finger in [false, true] {
+    for (gap, label) in [(0ms, "Pause"), (250ms, "Pause"), (450ms, "Pause"), (500ms, "Resume")] {
+      for pause in [gap, 1s] {
+        if is_finger { tab.tap(button) } else { tab.click(button) }
+        wait(pause)
+      }
+
+      expect tab.is_visible(label)
+
+      // She comes back ready to sail.
+      tab.reload()
+    }
+  }
+}
+
+test "a key pauses at once, and so does a click after a key has set sail" {
+  tab = open_game()
+  drop_at(tab, costly_stow)
+  expect tab.is_focused("Set sail")
+  (first, second) = each(("click", "space"), ("click", "enter"), ("space", "click"))
+  for press in [first, second] {
+    if press == "click" { tab.click(css("#main-button")) } else { tab.press(press) }
+  }
+
+  expect tab.is_visible("Resume")
+}
