@@ -54,7 +54,7 @@ pub view BillPanel() {
 
 view Choices() {
   <div class="choices">
-    if game.charter.next_route() is some(route) {
+    if game.booking.next_route() is some(route) {
       <button class="primary" autofocus on.click={controls.begin(route.charter())}>
         "Next: {route.title}"
       </button>
@@ -84,7 +84,7 @@ action copy_result() {
   skip if running
 
   text = postcard(game.charter.title, game.loading.hold, game.bill.total(), game.par)
-  if await Clipboard.write("{text}\n{address.link_for(game.charter.booking)}") {
+  if await Clipboard.write("{text}\n{address.link_for(game.booking)}") {
     toasts.show("Copied, with a picture of your hold.", kind: :success)
   } else {
     toasts.show("This browser wouldn't copy it.", kind: :error)

@@ -8,7 +8,7 @@ import ./loading { Loading }
 
 pub type Sky = morning | noon | sunset | night | gale
 
-// All that it takes to draw up a voyage's charter again.
+// Which voyage this is. It's all that it takes to draw up its charter again.
 pub type Booking = route(Route) | daily(time.Date) | surprise(seed: Int)
 
 // A Surprise Cargo is drawn from a number below this.
@@ -16,6 +16,28 @@ pub const surprise_seeds = 1_000_000_000
 
 pub fn Booking.is_offered(self) -> Bool {
   if self is :surprise(seed) { 0 <= seed < surprise_seeds } else { true }
+}
+
+// The name under which its best bill is saved. It's none for a surprise, which keeps no best.
+pub fn Booking.record_key(self) -> Text? {
+  match self {
+    :route(route) => route.name
+    :daily(date) => "{date}"
+    :surprise(_) => none
+  }
+}
+
+// The route that comes after this voyage. It's none after the last, or if this isn't a route.
+pub fn Booking.next_route(self) -> Route? {
+  if self is :route(route) { Route.all.get(Int(route) + 1) } else { none }
+}
+
+// A link or Start over names one surprise, by the number that it was drawn from.
+pub fn Booking.is_same_even_if_surprise(self, other: Booking) -> Bool { self == other }
+
+// In the list of voyages, a surprise is always another one, even if its number has come up again.
+pub fn Booking.is_same_unless_surprise(self, other: Booking) -> Bool {
+  self == other and self is not :surprise(_)
 }
 
 pub fn Booking.charter(self) -> Charter {
@@ -30,8 +52,6 @@ pub fn Booking.charter(self) -> Charter {
 
 pub data Charter {
   booking: Booking,
-  // The name under which its best bill is saved. It's none for a surprise, which keeps no best.
-  record_key: Text?,
   title: Text,
   columns: Columns,
   tiers: Tiers,
@@ -83,7 +103,6 @@ pub fn Charter.motion(self) -> Motion { motion_under(@sky) }
 pub fn Route.charter(self) -> Charter {
   Charter {
     booking: :route(self),
-    record_key: @name,
     title: @title,
     columns: @columns,
     tiers: @tiers,
@@ -93,36 +112,23 @@ pub fn Route.charter(self) -> Charter {
   }
 }
 
-// A surprise is always another voyage, even if its seed has come up again.
-pub fn Charter.is_same_voyage(self, other: Charter) -> Bool {
-  @booking == other.booking and @booking is not :surprise(_)
+pub fn surprise(seed: Int) -> Charter { drawn_from(seed, :surprise(seed), "Surprise Cargo") }
+
+// Everyone gets the same cargo on the same date.
+pub fn daily(date: time.Date) -> Charter {
+  drawn_from(date.day_number(), :daily(date), "Cargo of {date}")
 }
 
-// The route that comes after this voyage. It's none after the last, or if this isn't a route.
-pub fn Charter.next_route(self) -> Route? {
-  Route.all.get(Int(try Route.from_name(try @record_key)) + 1)
-}
-
-pub fn surprise(seed: Int) -> Charter {
+// Every voyage that isn't a route has this ship, and its seed picks the sky and the cargo.
+fn drawn_from(seed: Int, booking: Booking, title: Str) -> Charter {
   skies = [Sky.noon, Sky.sunset, Sky.night]
   Charter {
-    booking: :surprise(seed),
-    record_key: none,
-    title: "Surprise Cargo",
+    booking,
+    title,
     columns: 10,
     tiers: 5,
     counts: [7, 7, 3, 1],
     sky: skies[seed.floor_mod(skies.size)],
     seed,
-  }
-}
-
-// Everyone gets the same cargo on the same date.
-pub fn daily(date: time.Date) -> Charter {
-  Charter {
-    ..surprise(date.day_number()),
-    booking: :daily(date),
-    record_key: "{date}",
-    title: "Cargo of {date}",
   }
 }

@@ -56,14 +56,29 @@ test "the bosun finishes any surprise or daily cargo without a bad drop" (seed: 
   expect bosuns.is_finished() and bosuns.bad_drops == 0
 }
 
-test "a voyage is the same as itself and no other, and a surprise isn't even that" {
+test "a voyage is the same as itself and no other, and in the list a surprise isn't even that" {
   date = time.Date.of(2027, 3, 1) else panic("that date exists")
   next = date.plus_days(1) else panic("so does the next")
-  voyages = Route.all.map(route => route.charter()) + [daily(date), daily(next)]
+  voyages = Route.all.map(route => Booking.route(route)) + [:daily(date), :daily(next)]
   for i, one in voyages {
-    for j, other in voyages { expect one.is_same_voyage(other) == (i == j) }
-    expect not one.is_same_voyage(surprise(one.seed))
+    for j, other in voyages {
+      expect one.is_same_unless_surprise(other) == (i == j)
+      expect one.is_same_even_if_surprise(other) == (i == j)
+    }
+
+    twin = Booking.surprise(one.charter().seed)
+    expect not one.is_same_unless_surprise(twin) and not one.is_same_even_if_surprise(twin)
   }
 
-  expect not surprise(7).is_same_voyage(surprise(7))
+  seven = Booking.surprise(7)
+  expect not seven.is_same_unless_surprise(seven)
+  expect seven.is_same_even_if_surprise(seven) and not seven.is_same_even_if_surprise(:surprise(8))
+}
+
+test "each route but the last leads to the next, and no other voyage leads to any" (
+  booking: Booking,
+) {
+  expect Route.all.map(route => Booking.route(route).next_route())
+    == [some(:bridges), some(:breeze), some(:long_haul), some(:night_shift), some(:gale), none]
+  expect booking is :route(_) or booking.next_route() is none
 }

@@ -48,7 +48,8 @@ pub fn begin(charter: Charter) {
 }
 
 pub fn choose_voyage(charter: Charter) {
-  if game.is_under_way and charter.is_same_voyage(game.charter) { return return_to_game() }
+  is_current = charter.booking.is_same_unless_surprise(game.booking)
+  if game.is_under_way and is_current { return return_to_game() }
   begin(charter)
 }
 

@@ -21,6 +21,7 @@ import ./voyage { calls_of }
 pub type Hook = holding | dropping(fall: Fall, since: F64) | retrieving(fall: Fall, since: F64)
 
 pub var charter = (saved_logbook.current.first_unsailed() else Route.maiden).charter()
+pub live booking = @charter.booking
 var play = Play(@charter.start_loading())
 pub live loading = @play.loading
 
@@ -121,7 +122,7 @@ fn take_help(move: Move) {
 
 fn save(take move: Move) {
   @moves.push(move)
-  saved_game.keep(@charter.booking, @moves)
+  saved_game.keep(@booking, @moves)
 }
 
 pub fn set_sail() {
@@ -177,6 +178,6 @@ fn settle(move: Move) {
 
 // The bill is settled by the last drop, so it's kept even if the voyage is never watched.
 fn keep_record() {
-  key = @charter.record_key else return
+  key = @booking.record_key() else return
   saved_logbook.record(key, Best { total: @bill.total(), stars: stars_for(@bill.total(), @par) })
 }

@@ -28,8 +28,8 @@ test "a reload keeps the hold, the queue and the fees, and the game can be finis
 }
 
 test "a game is read and written in the words that it always was" {
-  booking = each(`{"route":"maiden"}`, `{"daily":"2026-12-25"}`, `{"surprise":12345}`)
-  opening = `{"stet_version":2,"booking":` + booking + `,"moves":[{"drop":0},"undo"`
+  voyage = each(`{"route":"maiden"}`, `{"daily":"2026-12-25"}`, `{"surprise":12345}`)
+  opening = `{"stet_version":2,"booking":` + voyage + `,"moves":[{"drop":0},"undo"`
   tab = open_game()
   tab.store(:local, "game", opening + `],"stamp":"x"}`)
   tab.reload()

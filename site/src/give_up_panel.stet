@@ -16,7 +16,11 @@ pub view GiveUpPanel(next: Charter) {
     <h2>{question}</h2>
     <p id="what-is-lost">
       "Your stow of {game.charter.title} will be lost, and you'll start "
-      if next == game.charter { "it again." } else { "{next.title}." }
+      if next.booking.is_same_even_if_surprise(game.booking) {
+        "it again."
+      } else {
+        "{next.title}."
+      }
     </p>
     <div class="choices">
       <button class="primary" autofocus on.click={controls.return_to_game()}>"Keep playing"</button>

@@ -1,6 +1,6 @@
 // The player's best bill for each voyage.
 import json { Json }
-import ./charters { Charter, Route }
+import ./charters { Booking, Route }
 import ./rating { Stars }
 
 pub data Best { total: Int, stars: Stars }
@@ -27,10 +27,10 @@ pub fn Logbook.enter(edit self, key: Str, entry: Best) {
   @best[key] = entry
 }
 
-pub fn Logbook.best_for(self, charter: Charter) -> Best? { @best.get(try charter.record_key) }
+pub fn Logbook.best_for(self, booking: Booking) -> Best? { @best.get(try booking.record_key()) }
 
 pub fn Logbook.first_unsailed(self) -> Route? {
-  Route.all.first_where(route => not @best.has(route.name))
+  Route.all.first_where(route => @best_for(:route(route)) is none)
 }
 
 // A pair of braces that's still open. Any pair inside it is left empty, so nothing is read twice.

@@ -24,7 +24,7 @@ pub view VoyagesPanel() {
 }
 
 view Ticket(charter: Charter, name: Str) {
-  live is_current = charter.is_same_voyage(game.charter)
+  live is_current = charter.booking.is_same_unless_surprise(game.booking)
 
   <li>
     <button
@@ -37,9 +37,9 @@ view Ticket(charter: Charter, name: Str) {
       <strong>{name}</strong>
       <small>"{charter.counts.sum()} containers"</small>
       <small class="record">
-        if saved_logbook.current.best_for(charter) is some(best) {
+        if saved_logbook.current.best_for(charter.booking) is some(best) {
           <StarRow count={best.stars}/>"Best {dollars(best.total)}"
-        } else if charter.record_key is none {
+        } else if charter.booking.record_key() is none {
           "New every time"
         } else {
           "Not sailed yet"
