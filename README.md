@@ -98,7 +98,7 @@ The rules:
 - **The marker's price** (forecast.stet). It's what a drop in that place adds to the bill, however the crane was swinging. A firm drop adds $100 for each port at which that container is in the way, and $400 for each container that it leaves ashore, so no drop lowers the bill. Which containers the marker outlines is only tested.
 - **An undo** (play.stet). It gives back exactly the hold, the queue and those ashore from just before the last stow that hasn't been undone, whatever happened since. It costs $50, refunds no bad drop or help, and ends any advice. The rules refuse it only when you have no stow left to undo. No move loses or repeats a container, and no drop is charged as a help.
 - **The bosun's word** (play.stet, plan.stet). Advice costs $25, moves nothing, and can't be bought again while his mark stands. A stow anywhere ends it, and a bad drop keeps it and adds $50 to the figure. While you follow his plan and undo nothing, the figure rises only by the fees for advice and bad drops, the bill is never over it, and the two are equal once she's loaded. His mark is a firm place because his plan is checked each time you ask, and one that doesn't work is a panic. That his search always finds a plan that works, and how good it is, are only tested.
-- **The crew's moves at each port** (script.stet). They lift aside and deliver just the containers that the rules do, once each, and put back those that they lifted, last first. Their count of lifts ends at the bill's. The order in which containers come out, where they're carried, and that the five ports are shown in order, are only tested.
+- **The crew's work at each port** (script.stet). They lift aside and deliver just the containers that the rules do, once each, and put back those that they lifted, last first. Their count of lifts ends at the bill's. The order in which containers come out, where they're carried, and that the five ports are shown in order, are only tested.
 - **A saved game** (progress.stet, charters.stet). What's saved reads back as the same voyage and the same moves. Playing those again gives back the hold, the queue, those ashore, the fees, the advice and all that can be undone. Saved moves are refused exactly when there are none, or one breaks the rules. That the page saves each move, takes up or forgets the right game, and reads one that was saved before there were helps, is only tested.
 - **A link's name** (links.stet, charters.stet). Every route, every date and every surprise's number from 0 to 999999999 has a name that reads back as that same route, date or number, and no other text reads as one. How the names are spelled, and that the page copies the right one, finds it in the address and starts its voyage, are only tested.
 - **Stars and records** (rating.stet, logbook.stet). The stars are as the rules say, for a given bill and par. A bill is kept as the best, with its own stars, exactly when it's the first for its voyage or is lower than the best, and no other record changes. That the page enters the right bill and stars, under the right voyage, and finds them again, is only tested.

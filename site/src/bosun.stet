@@ -5,17 +5,19 @@ import ./cargo { Container }
 import ./hold { Column, Hold }
 import ./loading { Loading }
 
-// How many plans are kept after each container. A wider search is better, and slower.
+// How many drafts are kept after each container. A wider search is better, and slower.
 const beam_width = 150
 
-// With no more than this many containers to load, every plan is tried.
+// With no more than this many containers to load, every draft is kept.
 const few_containers = 3
 
 // All that matters about a column for what's dropped on it later. `dug_at` has a bit for each port
 // at which any of its containers comes out, whether to be delivered or lifted aside.
 data Stack { height: Int = 0, dug_at: u8 = 0 }
 
-data Plan { stacks: List<Stack>, columns: List<Column> = [], cost: Int = 0 }
+// One state of the search: the columns chosen so far, what they cost, and the stacks that they
+// make. The columns of a finished draft are a plan.
+data Draft { stacks: List<Stack>, columns: List<Column> = [], cost: Int = 0 }
 
 // Finishes this loading as the bosun would.
 pub fn stow(take loading: Loading) -> Loading {
@@ -27,43 +29,43 @@ pub fn stow(take loading: Loading) -> Loading {
 }
 
 // A column for each container that's still to load, apart from any that he'd leave ashore.
-pub fn plan_for(loading: Loading) -> List<Column> { best_plan(loading).columns }
+pub fn plan_for(loading: Loading) -> List<Column> { best_draft(loading).columns }
 
-fn best_plan(loading: Loading) -> Plan {
-  var plans: List<Plan> = [Plan { stacks: stacks_in(loading.hold) }]
+fn best_draft(loading: Loading) -> Draft {
+  var drafts: List<Draft> = [Draft { stacks: stacks_in(loading.hold) }]
   for container in loading.waiting {
-    plans = plans.flat_map(plan => plan.next_steps(container, loading.hold.tiers))
-    if loading.waiting.size > few_containers { plans = most_promising(plans) }
+    drafts = drafts.flat_map(draft => draft.next_steps(container, loading.hold.tiers))
+    if loading.waiting.size > few_containers { drafts = most_promising(drafts) }
   }
 
-  plans.min_by(plan => plan.cost) else panic("every plan has a next step")
+  drafts.min_by(draft => draft.cost) else panic("every draft has a next step")
 }
 
 fn stacks_in(hold: Hold) -> List<Stack> {
-  var plan = Plan { stacks: List.filled(hold.columns, Stack {}) }
+  var draft = Draft { stacks: List.filled(hold.columns, Stack {}) }
   for box in hold.stowed {
-    plan = plan.with_drop(box.container, box.column, hold.tiers) else panic("it was stowed firm")
+    draft = draft.with_drop(box.container, box.column, hold.tiers) else panic("it was stowed firm")
   }
 
-  plan.stacks
+  draft.stacks
 }
 
-// Of the plans that leave the hold in the same state, only the cheapest is kept.
-fn most_promising(plans: [Plan]) -> List<Plan> {
-  ranks = List.filled_by(plans.size, at => (plans[at].cost + plans[at].risk(), at))
-  var kept = List<Plan>(), seen = Set<List<Stack>>()
+// Of the drafts that leave the hold in the same state, only the cheapest is kept.
+fn most_promising(drafts: [Draft]) -> List<Draft> {
+  ranks = List.filled_by(drafts.size, at => (drafts[at].cost + drafts[at].risk(), at))
+  var kept = List<Draft>(), seen = Set<List<Stack>>()
   for (_, at) in ranks.sorted() {
     if kept.size == beam_width { break }
-    if seen.has(plans[at].stacks) { continue }
-    seen.add(plans[at].stacks)
-    kept.push(plans[at])
+    if seen.has(drafts[at].stacks) { continue }
+    seen.add(drafts[at].stacks)
+    kept.push(drafts[at])
   }
 
   kept
 }
 
 // A guess, in dollars, at the trouble ahead. Early ports on top and uneven stacks both add to it.
-fn Plan.risk(self) -> Int {
+fn Draft.risk(self) -> Int {
   var risk = 0
   for at, stack in @stacks {
     for port in 0..4 {
@@ -76,17 +78,17 @@ fn Plan.risk(self) -> Int {
   risk
 }
 
-fn Plan.next_steps(self, container: Container, tiers: Int) -> List<Plan> {
-  var steps = List<Plan>()
+fn Draft.next_steps(self, container: Container, tiers: Int) -> List<Draft> {
+  var steps = List<Draft>()
   for column in 0..=@stacks.size - container.length {
     if @with_drop(container, column, tiers) is some(step) { steps.push(step) }
   }
 
-  if steps.is_empty() { steps.push(Plan { ..self, cost: @cost + ashore_fee }) }
+  if steps.is_empty() { steps.push(Draft { ..self, cost: @cost + ashore_fee }) }
   steps
 }
 
-fn Plan.with_drop(self, container: Container, column: Int, tiers: Int) -> Plan? {
+fn Draft.with_drop(self, container: Container, column: Int, tiers: Int) -> Draft? {
   end = column + container.length
   floor = @stacks[column].height
   if floor == tiers or @stacks[end - 1].height != floor { return none }
@@ -105,7 +107,7 @@ fn Plan.with_drop(self, container: Container, column: Int, tiers: Int) -> Plan? 
     stack.dug_at |= lifted_at | own_port
   }
 
-  Plan {
+  Draft {
     stacks,
     columns: copy @columns + [column],
     cost: @cost + lift_fee * lifted_at.count_ones(),

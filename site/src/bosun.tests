@@ -16,7 +16,7 @@ test "the bosun pays for a lift that can't be avoided" {
 
 test "the search remembers a later port's container under an earlier one's" {
   cargo = queue_of([(2, 4), (1, 4), (5, 4)])
-  expect best_plan(Loading(4, 3, cargo)).cost == 200
+  expect best_draft(Loading(4, 3, cargo)).cost == 200
 }
 
 test "a plan loads without a bad drop, and costs what the search said" (boxes: [(Port, Length)]) {
@@ -24,7 +24,7 @@ test "a plan loads without a bad drop, and costs what the search said" (boxes: [
   cargo = List.filled_by(count, id => Container { id, port: boxes[id].0, length: boxes[id].1 })
   stowed = stow(Loading(5, 3, cargo))
   expect stowed.is_finished() and stowed.bad_drops == 0
-  expect bill_for(stowed).total() == best_plan(Loading(5, 3, cargo)).cost
+  expect bill_for(stowed).total() == best_draft(Loading(5, 3, cargo)).cost
 }
 
 // The loading after each firm drop that there is for the next container.
@@ -58,7 +58,7 @@ test "from any hold, a plan loads without a bad drop, and adds what the search s
   loading = part_loaded(booking, seed, left)
   stowed = stow(loading)
   expect stowed.is_finished() and stowed.bad_drops == 0
-  expect bill_for(stowed).total() == bill_for(loading).total() + best_plan(loading).cost
+  expect bill_for(stowed).total() == bill_for(loading).total() + best_draft(loading).cost
 }
 
 test "with three containers or fewer to load, no stow beats the bosun's" (

@@ -33,7 +33,7 @@ pub live position = match @beat {
 
 // The container that was delivered in the beat before this one, whose lorry is now driving off.
 pub live just_delivered: Container? = match @beats.get(@at - 1)?.act {
-  some(:move(move)) if move.job == :deliver => move.container
+  some(:transfer(transfer)) if transfer.job == :deliver => transfer.container
   else => none
 }
 
@@ -41,7 +41,9 @@ pub live just_delivered: Container? = match @beats.get(@at - 1)?.act {
 pub fn crane_x(berth: Int) -> F64? {
   if berth == 0 { return @home_crane_x }
   for earlier in reverse @beats[..@at] {
-    if earlier.port.number() == berth and earlier.act is :move(move) { return move.to.x }
+    if earlier.port.number() == berth and earlier.act is :transfer(transfer) {
+      return transfer.to.x
+    }
   }
 
   none
@@ -79,5 +81,5 @@ pub fn advance(elapsed: F64) {
   @seconds_into_beat -= length
   @at += 1
   if @just_delivered is not none { sound.play(:delivery) }
-  if @beat?.act is some(:move(move)) and move.job == :lift_aside { sound.play(:charge) }
+  if @beat?.act is some(:transfer(transfer)) and transfer.job == :lift_aside { sound.play(:charge) }
 }

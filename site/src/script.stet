@@ -8,13 +8,16 @@ import ./voyage { Call }
 import ./yard { Parked, lorry_spot, shelve }
 
 pub type Job = lift_aside | deliver | put_back
-pub data Move { job: Job, container: Container, from: Spot, to: Spot }
-pub type Act = sail | move(Move) | cast_off
+
+// The crew takes one container from one spot to another.
+pub data Transfer { job: Job, container: Container, from: Spot, to: Spot }
+
+pub type Act = sail | transfer(Transfer) | cast_off
 
 pub table seconds_for(act: Act) -> F64 {
-  :sail     => 2.8
-  :move(_)  => 1.25
-  :cast_off => 1.0
+  :sail        => 2.8
+  :transfer(_) => 1.25
+  :cast_off    => 1.0
 }
 
 pub data Beat {
@@ -35,8 +38,8 @@ pub fn script_for(calls: [Call]) -> List<Beat> {
 
 // The containers that these beats move for this job, in order.
 spec fn moved(beats: [Beat], job: Job) -> [Container] {
-  beats.flat_map(beat => if beat.act is :move(move) and move.job == job {
-    [move.container]
+  beats.flat_map(beat => if beat.act is :transfer(transfer) and transfer.job == job {
+    [transfer.container]
   } else {
     []
   })
@@ -78,7 +81,7 @@ fn beats_at(call: Call) -> List<Beat> {
 
   var beats: List<Beat> = [beat]
 
-  order = moves_from_the_top(call)
+  order = out_from_the_top(call)
   for done, (box, fate) in order {
     invariant moved(beats, :lift_aside) == fated(order[..done], :lifted)
     invariant moved(beats, :deliver) == fated(order[..done], :delivered)
@@ -90,7 +93,7 @@ fn beats_at(call: Call) -> List<Beat> {
     is_lift = fate == :lifted
     to = if is_lift { shelve(beat.parked, box.container, columns) } else { lorry_spot(columns) }
     job: Job = if is_lift { :lift_aside } else { :deliver }
-    beat.act = :move(Move { job, container: box.container, from: spot_of(box), to })
+    beat.act = :transfer(Transfer { job, container: box.container, from: spot_of(box), to })
     beat.aboard.retain(other => other.container.id != box.container.id)
     if is_lift { beat.lifts += 1 }
     beats.push(beat)
@@ -110,7 +113,7 @@ fn beats_at(call: Call) -> List<Beat> {
 
     box = call.leaving.stowed.first_where(it => it.container.id == container.id)
       else panic("a lifted container stays aboard")
-    beat.act = :move(Move { job: :put_back, container, from: spot, to: spot_of(box) })
+    beat.act = :transfer(Transfer { job: :put_back, container, from: spot, to: spot_of(box) })
     beats.push(beat)
     beat.aboard.push(box)
   }
@@ -120,7 +123,7 @@ fn beats_at(call: Call) -> List<Beat> {
 }
 
 // The containers that have to come out, with the highest first.
-fn moves_from_the_top(call: Call) -> List<(Stowed, Fate)> {
+fn out_from_the_top(call: Call) -> List<(Stowed, Fate)> {
   spec all = with_fates(call)
   claim every it in result { it.1 != :stays }
   claim every it in result { it.1 == :delivered or sails_on(call, it.0.container) }
@@ -133,15 +136,15 @@ fn moves_from_the_top(call: Call) -> List<(Stowed, Fate)> {
     prove it.0 == call.arriving.stowed[i] and it.1 == call.fates[i]
   }
 
-  moves = boxes.filter(it => it.1 != :stays).sorted_by(it => -Int(it.0.tier))
+  in_order = boxes.filter(it => it.1 != :stays).sorted_by(it => -Int(it.0.tier))
 
   // Leaving out those that stay, and sorting the rest, loses no lift and no delivery.
-  proof sorting_moves_loses_none(boxes, moves, :lifted)
-  proof sorting_moves_loses_none(boxes, moves, :delivered)
+  proof sorting_loses_none(boxes, in_order, :lifted)
+  proof sorting_loses_none(boxes, in_order, :delivered)
 
   // There's one of these for each lift on the bill.
   proof fated_counts_fates(boxes, :lifted)
-  moves
+  in_order
 }
 
 fn with_fates(call: Call) -> List<(Stowed, Fate)> {
@@ -150,17 +153,17 @@ fn with_fates(call: Call) -> List<(Stowed, Fate)> {
   List.filled_by(call.fates.size, at => (call.arriving.stowed[at], call.fates[at]))
 }
 
-proof fn sorting_moves_loses_none(boxes: [(Stowed, Fate)], moves: [(Stowed, Fate)], fate: Fate) {
+proof fn sorting_loses_none(boxes: [(Stowed, Fate)], in_order: [(Stowed, Fate)], fate: Fate) {
   spec unsorted = boxes.filter(it => it.1 != :stays)
 
-  require is_permutation(moves, unsorted) and fate != :stays
+  require is_permutation(in_order, unsorted) and fate != :stays
 
-  claim is_permutation(fated(moves, fate), fated(boxes, fate))
+  claim is_permutation(fated(in_order, fate), fated(boxes, fate))
 
   // The two lists stay permutations of each other through each half of `fated`.
-  permutation_filter(moves, unsorted, it => it.1 == fate)
+  permutation_filter(in_order, unsorted, it => it.1 == fate)
   permutation_map(
-    moves.filter(it => it.1 == fate),
+    in_order.filter(it => it.1 == fate),
     boxes.filter(it => it.1 == fate),
     it => it.0.container,
   )

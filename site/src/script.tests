@@ -9,7 +9,7 @@ import ./voyage { calls_of }
 fn in_words(beat: Beat) -> Text {
   match beat.act {
     :sail => "sail"
-    :move(move) => "{move.job.name} {move.container.id}"
+    :transfer(transfer) => "{transfer.job.name} {transfer.container.id}"
     :cast_off => "cast off"
   }
 }
@@ -55,10 +55,10 @@ fn touches(container: Container, spot: Spot, box: Stowed) -> Bool {
 test "no container is carried through one that's in the hold" (drops: [(Port, Length, u8)]) {
   start = Spot { x: 600.0, y: hanging_y(6) }
   for beat in script_for(calls_of(loaded(drops))) {
-    :move(move) = beat.act else continue
+    :transfer(transfer) = beat.act else continue
     for step in 0..=50 {
-      spot = container_spot(move, start, F64(step) / 50.0)
-      expect not beat.aboard.any(box => touches(move.container, spot, box))
+      spot = container_spot(transfer, start, F64(step) / 50.0)
+      expect not beat.aboard.any(box => touches(transfer.container, spot, box))
     }
   }
 }
@@ -77,15 +77,15 @@ test "no container jumps, vanishes or shares a place, from one beat to the next"
   hold = loaded(drops)
   var spots = Map.of(hold.stowed, box => (box.container.id, spot_of(box)))
   for beat in script_for(calls_of(hold)) {
-    :move(move) = beat.act else {
+    :transfer(transfer) = beat.act else {
       expect resting_spots(beat) == spots
       continue
     }
 
-    expect spots.swap_remove(move.container.id) == move.from
-    expect resting_spots(beat) == spots and not spots.values().has(move.to)
-    expect (move.to == lorry_spot(7)) == (move.container.port == beat.port)
-    if move.job != :deliver { spots[move.container.id] = move.to }
+    expect spots.swap_remove(transfer.container.id) == transfer.from
+    expect resting_spots(beat) == spots and not spots.values().has(transfer.to)
+    expect (transfer.to == lorry_spot(7)) == (transfer.container.port == beat.port)
+    if transfer.job != :deliver { spots[transfer.container.id] = transfer.to }
   }
 
   expect spots.is_empty()

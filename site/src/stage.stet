@@ -80,7 +80,7 @@ view Cranes() {
       <FeeTags/>
       <LoadingCrane/>
     }
-    some(:move(move)) => <WorkingCrane berth={@astern} move={move}/>
+    some(:transfer(transfer)) => <WorkingCrane berth={@astern} transfer={transfer}/>
     else => for berth in @astern..=@ahead {
       <g transform={slide(berth)}><IdleCrane berth={berth}/></g>
     }

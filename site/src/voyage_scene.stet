@@ -7,7 +7,7 @@ import ./game
 import ./gantry { Hoist }
 import ./layout { Spot, eased, hanging_y, quay_y }
 import ./playback
-import ./script { Beat, Move }
+import ./script { Beat, Transfer }
 import ./yard { lorry_spot, rack_floor, rack_width, shelf_height, yard_x }
 
 live columns = game.charter.columns
@@ -23,18 +23,18 @@ pub view IdleCrane(berth: Int) {
   <Hoist x={@clamp.x} hook={@clamp} tiers={@tiers}/>
 }
 
-pub view WorkingCrane(berth: Int, move: Move) {
+pub view WorkingCrane(berth: Int, transfer: Transfer) {
   live start = resting_clamp(berth)
-  live clamp = clamp_spot(move, @start, playback.share)
-  live spot = container_spot(move, @start, playback.share)
+  live clamp = clamp_spot(transfer, @start, playback.share)
+  live spot = container_spot(transfer, @start, playback.share)
 
-  <Crate class="carried" container={move.container} spot={@spot}/>
+  <Crate class="carried" container={transfer.container} spot={@spot}/>
   <Hoist x={@clamp.x} hook={@clamp} tiers={@tiers}/>
-  if move.job == :lift_aside {
+  if transfer.job == :lift_aside {
     <text
       class="charge"
-      x={move.from.x}
-      y={(move.from.y - 30.0 - 60.0 * playback.share).round_to(1)}
+      x={transfer.from.x}
+      y={(transfer.from.y - 30.0 - 60.0 * playback.share).round_to(1)}
       opacity={(eased(playback.share, 0.0, 0.15) - eased(playback.share, 0.85, 1.0)).round_to(2)}
     >
       "+{dollars(lift_fee)}"
@@ -67,7 +67,7 @@ pub view Yard(beat: Beat) {
       opacity={1.0 - eased(playback.share, 0.8, 1.0)}
     />
   }
-  if beat.act is :move(move) and move.job == :deliver {
+  if beat.act is :transfer(transfer) and transfer.job == :deliver {
     <Lorry
       load={none}
       offset={-260.0 * (1.0 - eased(playback.share, 0.15, 0.75))}
