@@ -22,7 +22,7 @@ pub fn follow_link() {
 
   // This may be a reload, so even a surprise goes back to its own game.
   is_resumed = game.is_under_way and booking.is_same_even_if_surprise(game.booking)
-  if not is_resumed { controls.begin(booking.charter()) }
+  if not is_resumed { controls.start_asking_first(booking.charter()) }
 
   await until panels.current is not some(:give_up(_))
   await until not booking.is_same_even_if_surprise(game.booking)

@@ -9,12 +9,12 @@ import ./controls
 import ./dock { Dock }
 import ./game
 import ./give_up_panel { GiveUpPanel }
-import ./help_panel { HelpPanel }
 import ./helps { buy, help_commands }
 import ./history
+import ./how_to_play_panel { HowToPlayPanel }
 import ./panels
 import ./stage { Stage }
-import ./toolbar { carry_out, commands }
+import ./toolbar { carry_out, toolbar_commands }
 import ./top_bar { TopBar }
 import ./voyages_panel { VoyagesPanel }
 
@@ -28,13 +28,15 @@ view Page() {
 }
 
 view Game() {
-  var keys = shortcuts.Listener()
+  var toolbar_keys = shortcuts.Listener()
   var help_keys = shortcuts.Listener()
 
   <main
     class="game dark"
     on.keydown={
-      if @keys.press(event, commands) is some(order) and not event.repeat { carry_out(order) }
+      if @toolbar_keys.press(event, toolbar_commands) is some(order) and not event.repeat {
+        carry_out(order)
+      }
       if @help_keys.press(event, help_commands) is some(help) and not event.repeat { buy(help) }
     }
     on.keydown.space.prevent={if not event.repeat { controls.take_step() }}
@@ -45,7 +47,7 @@ view Game() {
     match panels.current {
       some(:bill) => <BillPanel/>
       some(:voyages) => <VoyagesPanel/>
-      some(:help) => <HelpPanel/>
+      some(:how_to_play) => <HowToPlayPanel/>
       some(:give_up(next)) => <GiveUpPanel next={next}/>
       none => {}
     }

@@ -55,13 +55,13 @@ pub view BillPanel() {
 view Choices() {
   <div class="choices">
     if game.booking.next_route() is some(route) {
-      <button class="primary" autofocus on.click={controls.begin(route.charter())}>
+      <button class="primary" autofocus on.click={controls.start_asking_first(route.charter())}>
         "Next: {route.title}"
       </button>
     } else {
       <button class="primary" autofocus on.click={panels.open(:voyages)}>"Choose a voyage"</button>
     }
-    <button on.click={controls.begin(game.charter)}>"Try again"</button>
+    <button on.click={controls.start_asking_first(game.charter)}>"Try again"</button>
     if not game.is_bosuns {
       <button on.click={game.show_bosuns_stow()}>"Bosun's stow"</button>
       <button on.click={copy_result()}>"Copy result"</button>

@@ -12,10 +12,11 @@ pub fn clamp_spot(transfer: Transfer, start: Spot, share: F64) -> Spot {
   fetching = eased(share, 0.16, picked_up) - eased(share, picked_up, 0.53)
   risen = eased(share, set_down, 1.0)
   placing = eased(share, 0.72, set_down) - risen
+  held_scale = mix(mix(1.0, transfer.from.scale, over_from), transfer.to.scale, over_to)
   Spot {
     x: mix(mix(start.x, transfer.from.x, over_from), transfer.to.x, over_to),
     y: start.y + (transfer.from.y - start.y) * fetching + (transfer.to.y - start.y) * placing,
-    scale: mix(mix(mix(1.0, transfer.from.scale, over_from), transfer.to.scale, over_to), 1.0, risen),
+    scale: mix(held_scale, 1.0, risen),
   }
 }
 

@@ -1,4 +1,4 @@
-// What the main button does at each point in a game. Space does the same.
+// What the main button does at each point in a game, as Space does too, and the ways to start one.
 import ./charters { Charter }
 import ./game
 import ./panels
@@ -41,21 +41,24 @@ task present_the_bill {
 }
 
 // Starts this voyage with an empty hold, but asks first if that would lose a game.
-pub fn begin(charter: Charter) {
+pub fn start_asking_first(charter: Charter) {
   if game.is_under_way { return panels.open(:give_up(charter)) }
-  game.start(charter)
+  game.start_at_once(charter)
   return_to_game()
 }
 
-pub fn choose_voyage(charter: Charter) {
+// Goes back to the game under way if it's on this voyage.
+pub fn play_on_or_start_asking_first(charter: Charter) {
   is_current = charter.booking.is_same_unless_surprise(game.booking)
   if game.is_under_way and is_current { return return_to_game() }
-  begin(charter)
+  start_asking_first(charter)
 }
 
-pub fn give_up_for(charter: Charter) {
+// The player has been asked, and has agreed.
+pub fn give_up_and_start_at_once(charter: Charter) {
   game.end()
-  begin(charter)
+  game.start_at_once(charter)
+  return_to_game()
 }
 
 // A dialog gives the focus back to whatever opened it, so this waits for that before it moves it.

@@ -2,7 +2,7 @@ import test_tabs { BrowserTab, css, role, wait }
 import ./player {
   aboard, choose, costly_stow, drop_at, fees, finish, game_shown, open_game, question, voyage_name,
 }
-import ./toolbar { commands }
+import ./toolbar { toolbar_commands }
 
 with test_tabs
 
@@ -41,7 +41,7 @@ test "a key that's held acts once, at every step of a game" {
   tab = game_at(each(Step.all))
 
   // These leave the game at its step, so they can share one.
-  for command in commands.filter(it => it.id != :start_over) {
+  for command in toolbar_commands.filter(it => it.id != :start_over) {
     tab.key_down(command.keys)
     expect_repeats_do_nothing(tab, command.keys)
     tab.press("escape")
@@ -115,7 +115,7 @@ test "no command or voyage, and no key that comes after it, loses a game under w
   tab = game_at(each(Step.all.filter(step => step != :see_bill)))
   (before, saved) = (game_shown(tab), tab.stored(:local, "game"))
   for key in ["space", "enter", "escape"] {
-    for command in commands {
+    for command in toolbar_commands {
       tab.press(command.keys)
       expect_kept(tab, key, before)
 

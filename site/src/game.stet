@@ -77,7 +77,8 @@ pub fn end() {
   saved_game.forget()
 }
 
-pub fn start(take chosen: Charter) {
+// This asks nothing, so a control calls `controls.start_asking_first` in its place.
+pub fn start_at_once(take chosen: Charter) {
   if @is_under_way { panic("a game under way has to be given up first") }
   panels.close()
   playback.stop()
@@ -91,7 +92,7 @@ pub fn start(take chosen: Charter) {
 }
 
 pub fn show_bosuns_stow() {
-  start(@charter)
+  start_at_once(@charter)
   @play = Play(@bosuns_stow)
   @is_bosuns = true
   @remark = "This is how the bosun would stow her."

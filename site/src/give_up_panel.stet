@@ -24,7 +24,7 @@ pub view GiveUpPanel(next: Charter) {
     </p>
     <div class="choices">
       <button class="primary" autofocus on.click={controls.return_to_game()}>"Keep playing"</button>
-      <button on.click={controls.give_up_for(next)}>"Give up"</button>
+      <button on.click={controls.give_up_and_start_at_once(next)}>"Give up"</button>
     </div>
   </PanelDialog>
 }

@@ -369,7 +369,7 @@ test "the three buttons and the figure fit any screen, clear of the hold" {
   }
 }
 
-test "the help explains both, with their keys and prices" {
+test "How to play explains both helps, with their keys and prices" {
   tab = open_game()
   tab.press("?")
   expect tab.texts(css(".thoughts strong")) == ["Ask the bosun (B), $25", "Undo (U), $50"]

@@ -4,7 +4,7 @@ import widgets/dialog
 import ./charters { Charter }
 import ./double_clicks
 
-pub type Panel = bill | voyages | help | give_up(next: Charter)
+pub type Panel = bill | voyages | how_to_play | give_up(next: Charter)
 
 pub var current: Panel? = none
 

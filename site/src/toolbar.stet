@@ -6,21 +6,21 @@ import ./game
 import ./panels
 import ./settings
 
-pub type Order = voyages | start_over | mute | help
+pub type Order = voyages | start_over | mute | how_to_play
 
-pub const commands: List<Command<Order>> = [
+pub const toolbar_commands: List<Command<Order>> = [
   Command { id: :voyages, label: "Voyages", keys: "v" },
   Command { id: :start_over, label: "Start over", keys: "r" },
   Command { id: :mute, label: "Mute", keys: "m" },
-  Command { id: :help, label: "How to play", keys: "?" },
+  Command { id: :how_to_play, label: "How to play", keys: "?" },
 ]
 
 pub fn carry_out(order: Order) {
   match order {
     :voyages => panels.open(:voyages)
-    :start_over => controls.begin(game.charter)
+    :start_over => controls.start_asking_first(game.charter)
     :mute => settings.set_muted(not settings.is_muted)
-    :help => panels.open(:help)
+    :how_to_play => panels.open(:how_to_play)
   }
 }
 
@@ -29,14 +29,14 @@ fn icon_for(order: Order) -> icons.Drawing {
     :voyages => icons.map
     :start_over => icons.rotate_ccw
     :mute => if settings.is_muted { icons.volume_x } else { icons.volume_2 }
-    :help => icons.circle_question_mark
+    :how_to_play => icons.circle_question_mark
   }
 }
 
 // A mouse leaves the focus where it is, so that Space goes on dropping.
 pub view Toolbar() {
   <div class="toolbar" on.mousedown.prevent={}>
-    for command in commands key command.id {
+    for command in toolbar_commands key command.id {
       <button
         class={if command.id == :voyages { "labeled" } else { "ghost icon" }}
         aria-label={command.label}

@@ -31,7 +31,7 @@ view Ticket(charter: Charter, name: Str) {
       class="plain ticket sky-{charter.sky.name}"
       aria-current={if @is_current { "true" }}
       autofocus={@is_current}
-      on.click={controls.choose_voyage(charter)}
+      on.click={controls.play_on_or_start_asking_first(charter)}
     >
       <Thumbnail columns={charter.columns} tiers={charter.tiers}/>
       <strong>{name}</strong>

@@ -9,10 +9,10 @@ import ./layout { spot_of }
 import ./panels { PanelDialog, PanelTitle }
 import ./rating { near_par }
 import ./settings
-import ./toolbar { commands }
+import ./toolbar { toolbar_commands }
 
-pub view HelpPanel() {
-  <PanelDialog aria-label="How to play" class="help">
+pub view HowToPlayPanel() {
+  <PanelDialog aria-label="How to play" class="how-to-play">
     <PanelTitle>"How to play"</PanelTitle>
     <p>
       "Press Space, or tap the picture, to drop a container. It keeps some of its swing, and "
@@ -69,7 +69,7 @@ pub view HelpPanel() {
         "Run the crane at half speed"
       </label>
       <shortcuts.Sheet commands={help_commands}/>
-      <shortcuts.Sheet commands={commands} class="keys"/>
+      <shortcuts.Sheet commands={toolbar_commands} class="keys"/>
     </div>
   </PanelDialog>
 }

@@ -1,4 +1,4 @@
-.help { width: min(46rem, 100vw - 24px); max-width: none; }
+.how-to-play { width: min(46rem, 100vw - 24px); max-width: none; }
 .lessons { display: grid; grid-template-columns: repeat(3, 1fr); gap: 16px; }
 figure { display: grid; align-content: start; gap: 8px; margin: 0; }
 svg { width: 100%; border-radius: 10px; background: var(--ink); }
