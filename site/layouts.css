@@ -33,7 +33,7 @@
 .picture { position: relative; }
 
 /* Wide and Upright. Toasts go in the sky, since their usual corner is over the main button. They
-   start under the top bar, which has two rows up to 720 wide. */
+   start under the top bar, which wraps up to 720 wide. */
 @media (height > 480px) {
   @media (width > 720px) { .toasts { --toasts-inset: 4.5rem 1rem auto auto; } }
   @media (width <= 720px) { .toasts { --toasts-inset: 6.25rem 1rem auto auto; } }

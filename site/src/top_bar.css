@@ -49,8 +49,9 @@ dd { margin: 0; font-size: 1.2rem; font-weight: 800; line-height: 1.2; font-vari
   li b { grid-row: auto; width: 32px; height: 22px; font-size: 0.9rem; }
 }
 
-/* The title and the toolbar fill one row, and the ports and the fees go on a second. The toasts in
-   layouts.css move down at the same width. */
+/* The title and the toolbar fill one row, and the ports and the fees go on a second. A touch
+   screen's toolbar is wider than this, so it takes a row between them. The toasts in layouts.css
+   move down at the same width. */
 @media (max-width: 720px) {
   header { --toolbar-width: 150px; flex-wrap: wrap; justify-content: space-between; gap: 2px 0; padding: 6px 12px; }
   hgroup { width: calc(100% - var(--toolbar-width)); }
