@@ -1,6 +1,7 @@
 import test_tabs { becomes_true, css, open_tab, role, wait }
 import ./player {
-  aboard, aim_at, cell_of, choose, costly_stow, drop_at, on_crane, open_game, position, screens,
+  aboard, aim_at, cell_of, choose, costly_stow, drop_at, fees, on_crane, open_game, position,
+  screens, total,
 }
 
 with test_tabs
@@ -27,6 +28,36 @@ test "Space drops the container, and its swing carries it on into the next colum
   wait(1s)
   expect cell_of(tab, 0) == (4, 0)
   expect tab.texts(css(".stowed")) == ["5"] and on_crane(tab) == "2 cells for port 4"
+}
+
+test "the first game in README.md runs as it's shown there" {
+  tab = open_game("/?voyage=maiden")
+  for (port, cells, column_from_one, due) in [
+    (5, 1, 1, 0), (4, 2, 2, 0), (1, 1, 4, 0), (4, 1, 2, 0), (3, 1, 1, 0), (3, 1, 5, 0),
+    (2, 2, 4, 100), (1, 2, 4, 100), (5, 1, 4, 300), (2, 2, 1, 300),
+  ] {
+    expect on_crane(tab) == "{cells.with_noun("cell")} for port {port}"
+    drop_at(tab, [column_from_one - 1])
+    expect fees(tab) == "${due}"
+  }
+
+  expect List.filled_by(10, id => cell_of(tab, id))
+    == [(0, 0), (1, 0), (3, 0), (1, 1), (0, 1), (4, 0), (3, 1), (3, 2), (3, 3), (0, 2)]
+
+  tab.press("space")
+  tab.click("Skip to the bill")
+  expect tab.texts(css("tbody tr")) == [
+    "Lifts at Redcliff 2 $200",
+    "Lifts at Goldsand 1 $100",
+    "Lifts at Greenholm 0 $0",
+    "Lifts at Bluehaven 0 $0",
+    "Lifts at Port Violet 0 $0",
+  ]
+  expect total(tab) == "$300" and tab.is_visible("$300 over par")
+  expect tab.name_of(css("dialog .stars")) == "2 of 3 stars"
+
+  tab.click("Bosun's stow")
+  expect aboard(tab) == 10 and fees(tab) == "$0"
 }
 
 test "a second press while a container is falling does nothing" {
